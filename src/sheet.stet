@@ -1,0 +1,44 @@
+// A table as a researcher exports it: a header row, and cells that are separated by commas,
+// semicolons or tabs.
+import csv
+import unicode
+
+// Why an input table was refused. `line` is none if no single line is at fault.
+pub data Refusal { line: Int?, message: Text }
+
+pub data Row { line: Int, cells: List<Text> }
+
+pub type Sheet {
+  pub readonly columns: List<Text>,
+  pub readonly rows: List<Row>,
+  pub readonly separator: u8,
+}
+
+pub fn Row.refusal(self, message: Str) -> Refusal { Refusal { line: @line, message } }
+
+// Cells are normalized, so that an accent matches however an editor stored it.
+fn cleaned(cell: Str) -> Text { unicode.nfc(unicode.trim(cell)) }
+
+pub fn Sheet.parse(text: Str) -> Sheet {
+  separator = csv.guess_separator(text)
+  {
+    var reader = csv.named_reader(text, separator), rows = List<Row>()
+    reader.rename_columns(name => cleaned(name).lower_ascii())
+    while reader.next() {
+      cells = reader.row.map(cell => cleaned(cell))
+
+      // A spreadsheet writes an empty row as a line of separators.
+      if cells.any(cell => not cell.is_empty()) { rows.push(Row { line: reader.line, cells }) }
+    }
+
+    Sheet { columns: reader.names, rows, separator }
+  } catch e {
+    fail Refusal { line: e.line, message: "{e.kind.message()}" }
+  }
+}
+
+// Returns the position of a column that the table must have.
+pub fn Sheet.column(self, name: Str) -> Size {
+  @columns.find_where(column => column == name)
+    else fail Refusal { line: none, message: "there is no column called \"{name}\"" }
+}

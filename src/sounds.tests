@@ -1,0 +1,27 @@
+const features = """
+  sound,vowel,place,voiced,height
+  p,no,labial,no,
+  b,no,labial,yes,
+  aː,yes,,,low
+  """
+
+test "symbols are looked up whole, and in order" {
+  expect Inventory.read(features).look_up(["b", "aː", "p", "b"]) == [1, 2, 0, 1]
+}
+
+test "an unknown symbol is refused, however like a known one it is" {
+  symbol = each("q", "a", "a:", "P", "pb", "")
+  expect Inventory.read(features).look_up(["p", symbol]) fails UnknownSound { .. }
+}
+
+test "only the features that apply to either sound are compared" {
+  sounds = Inventory.read(features).sounds
+  expect sounds[0].contrast(sounds[0]) == Contrast { differing: 0, compared: 3 }
+  expect sounds[0].contrast(sounds[1]) == Contrast { differing: 1, compared: 3 }
+  expect sounds[0].contrast(sounds[2]) == Contrast { differing: 4, compared: 4 }
+}
+
+test "a badly defined sound is refused with its line" {
+  row = each("p,no,x,,", ",no,x,,", "t s,no,x,,", "ˈt,no,x,,", "t,maybe,x,,", "t,no,,,")
+  expect Inventory.read("{features}\n{row}") fails Refusal { line: some(5), .. }
+}
