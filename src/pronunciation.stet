@@ -1,0 +1,99 @@
+// A word's sounds, and the ways in which two words can sound alike.
+import ./sounds { Inventory, SoundId, stress_marks }
+
+// `stressed_vowel` is a position in `sounds`. It's none for a word with no vowel, such as "pst".
+pub data Pronunciation { sounds: List<SoundId>, stressed_vowel: Size? }
+  where not sounds.is_empty(), (stressed_vowel else 0) < sounds.size
+
+pub table Malformed | message: Str {
+  no_sounds         | "it has no sounds"
+  stressed_twice    | "it has more than one stress mark"
+  stress_on_nothing | "no vowel follows its stress mark"
+}
+
+// Reads symbols that are separated by spaces, such as "k oː ˈn ɛi n". A stress mark may stand alone
+// or be joined to the next symbol.
+pub fn Pronunciation.read(text: Str, inventory: Inventory) -> Pronunciation {
+  var symbols = List<Text>(), marked: Size? = none
+  for token in text.words() {
+    after_mark = stress_marks.filter_map(mark => token.strip_prefix(mark)).first()
+    if after_mark is not none {
+      if marked is not none { fail Malformed.stressed_twice }
+      marked = symbols.size
+    }
+
+    symbol = after_mark else token
+    if not symbol.is_empty() { symbols.push(symbol) }
+  }
+
+  sounds = inventory.look_up(symbols)
+  if sounds.is_empty() { fail Malformed.no_sounds }
+  stressed_vowel = first_vowel(sounds.map(id => inventory.sounds[id].is_vowel), marked else 0)
+  if marked is not none and stressed_vowel is none { fail Malformed.stress_on_nothing }
+
+  Pronunciation { sounds, stressed_vowel }
+}
+
+fn first_vowel(is_vowel: [Bool], start: Size) -> Size? {
+  for at in start..is_vowel.size {
+    if is_vowel[at] { return at }
+  }
+
+  none
+}
+
+pub type Relation = homophone | onset_and_rhyme | onset | rhyme | unrelated
+
+// How many sounds two words need in common to share a beginning.
+pub type OnsetSize = Int where it >= 1
+
+// The two agree on each of the first `onset_size` sounds that they both have.
+pub spec fn begin_alike(a: Pronunciation, b: Pronunciation, onset_size: Int) -> Bool {
+  every at in 0..onset_size {
+    if at < a.sounds.size and at < b.sounds.size { a.sounds[at] == b.sounds[at] }
+  }
+}
+
+// Both have a stressed vowel, and they agree on each sound from there to the end.
+pub spec fn end_alike(a: Pronunciation, b: Pronunciation) -> Bool {
+  a.stressed_vowel is some(from_a)
+    and b.stressed_vowel is some(from_b)
+    and a.sounds.size - from_a == b.sounds.size - from_b
+    and every at in 0..a.sounds.size - from_a { a.sounds[from_a + at] == b.sounds[from_b + at] }
+}
+
+fn Pronunciation.shares_onset(self, other: Pronunciation, onset_size: OnsetSize) -> Bool {
+  claim result == begin_alike(self, other, onset_size)
+
+  size = min(onset_size, min(@sounds.size, other.sounds.size))
+  @sounds[..size] == other.sounds[..size]
+}
+
+fn Pronunciation.rhymes_with(self, other: Pronunciation) -> Bool {
+  claim result == end_alike(self, other)
+
+  @stressed_vowel is some(mine)
+    and other.stressed_vowel is some(theirs)
+    and @sounds[mine..] == other.sounds[theirs..]
+}
+
+pub fn Pronunciation.relation(self, other: Pronunciation, onset_size: OnsetSize) -> Relation {
+  claim (result is :homophone) == (@sounds == other.sounds)
+  claim if @sounds != other.sounds {
+    (result is :onset | :onset_and_rhyme) == begin_alike(self, other, onset_size)
+      and (result is :rhyme | :onset_and_rhyme) == end_alike(self, other)
+  }
+
+  // A word that's heard whole at the start of another is never passed off as unrelated to it.
+  claim if @sounds.is_prefix_of(other.sounds) or other.sounds.is_prefix_of(@sounds) {
+    result is not :unrelated
+  }
+
+  if @sounds == other.sounds { return :homophone }
+  match (@shares_onset(other, onset_size), @rhymes_with(other)) {
+    (true, true) => :onset_and_rhyme
+    (true, false) => :onset
+    (false, true) => :rhyme
+    (false, false) => :unrelated
+  }
+}

@@ -1,0 +1,48 @@
+import ./sounds { UnknownSound }
+
+const features: Str = embed "../demo/features.csv"
+
+fn said(text: Str) -> Pronunciation { Pronunciation.read(text, Inventory.read(features)) }
+
+fn relation_of(a: Str, b: Str, onset_size: OnsetSize = 2) -> Relation {
+  said(a).relation(said(b), onset_size)
+}
+
+test "the stressed vowel is the first after the mark, or else the word's first" {
+  expect said(each("k oː ˈn ɛi n", "k oː ˈ n ɛi n", "k oː n 'ɛi n")).stressed_vowel == 3
+  expect said("k oː n ɪ ŋ").stressed_vowel == 1
+  expect said("p s t").stressed_vowel is none
+}
+
+test "a malformed pronunciation is refused" {
+  expect said(each("", "ˈ")) fails Malformed.no_sounds
+  expect said("ˈk aː ˈb ə l") fails Malformed.stressed_twice
+  expect said(each("k ɑ ˈt", "k ɑ t ˈ")) fails Malformed.stress_on_nothing
+  expect said("k ˈq t") fails UnknownSound { symbol: "q" }
+}
+
+test "a shared beginning" {
+  expect relation_of("k aː b ə l", "k aː m ə r") == :onset
+  expect relation_of("k aː b ə l", "k aː m ə r", onset_size: 3) == :unrelated
+  expect relation_of("k aː b ə l", "k ɑ t") == :unrelated
+  expect relation_of("k aː b ə l", "k ɑ t", onset_size: 1) == :onset
+  expect relation_of("ɛi", "ɛi k ə l") == :onset
+}
+
+test "a rhyme runs from the stressed vowel to the end" {
+  expect relation_of("k aː b ə l", "s aː b ə l") == :rhyme
+  expect relation_of("k l ɔ k", "s ɔ k") == :rhyme
+  expect relation_of("k oː ˈn ɛi n", "t r ɛi n") == :rhyme
+  expect relation_of("k aː b ə l", "l eː p ə l") == :unrelated
+  expect relation_of("r ɑ t", "k ɑ t s") == :unrelated
+  expect relation_of("p s t", "k s t") == :unrelated
+}
+
+test "words can be alike at both ends, or throughout" {
+  expect relation_of("s t ɔ k", "s t r ɔ k") == :onset_and_rhyme
+  expect relation_of("ˈk aː n ɔ n", "k aː ˈn ɔ n") == :homophone
+}
+
+test "a relation is the same from either side" (a: Pronunciation, b: Pronunciation, n: OnsetSize) {
+  expect a.relation(b, n) == b.relation(a, n)
+}
