@@ -1,0 +1,25 @@
+// The demo's files, which most tests use as their input.
+import ./lexicon { Lexicon, WordId, read_frequencies }
+import ./sounds { Inventory }
+
+pub const demo_features: Str = embed "../demo/features.csv"
+pub const demo_pronunciations: Str = embed "../demo/pronunciations.csv"
+pub const demo_frequencies: Str = embed "../demo/frequencies.csv"
+
+pub fn demo_lexicon() -> Lexicon {
+  Lexicon.read(
+    demo_pronunciations,
+    Inventory.read(demo_features),
+    read_frequencies(demo_frequencies),
+  )
+}
+
+// Makes a lexicon from rows such as "kat,k ɑ t,50".
+pub fn lexicon_of(rows: [Text]) -> Lexicon {
+  text = "word,sounds,frequency\n" + rows.join("\n")
+  Lexicon.read(text, Inventory.read(demo_features), read_frequencies(text))
+}
+
+pub fn id_of(lexicon: Lexicon, spelling: Str) -> WordId {
+  lexicon.find(spelling) else panic("the test names a word that's in its lexicon")
+}

@@ -1,0 +1,74 @@
+// The words that the listener knows, from the pronunciation list and the frequency list.
+import ./pronunciation { Malformed, Pronunciation }
+import ./sheet { Sheet }
+import ./sounds { Inventory, UnknownSound }
+
+// A position in a lexicon's list of words.
+pub type WordId = Size
+
+pub type Frequency = F64 where 0.0 <= it <= F64.max_value()
+pub data Word { spelling: Text, pronunciation: Pronunciation, frequency: Frequency }
+
+pub type Lexicon {
+  pub readonly inventory: Inventory,
+  pub readonly words: List<Word>,
+  by_spelling: Map<Text, WordId>,
+}
+
+// Spreadsheets that separate cells with semicolons write a decimal comma. A point is refused there,
+// since 1.500 may mean 1500.
+fn parse_frequency(cell: Str, has_decimal_comma: Bool) -> Frequency? {
+  if has_decimal_comma and cell.contains(".") { return none }
+  Frequency.of(try (if has_decimal_comma { cell.replace(",", ".") } else { cell }).to_float())
+}
+
+pub fn read_frequencies(text: Str) -> Map<Text, Frequency> {
+  sheet = Sheet.parse(text)
+  word_column = sheet.column("word")
+  frequency_column = sheet.column("frequency")
+  has_decimal_comma = sheet.separator == ';'
+  example = if has_decimal_comma { "1234,5" } else { "1234.5" }
+
+  var frequencies = Map<Text, Frequency>()
+  for row in sheet.rows {
+    word = row.cells[word_column]
+    if frequencies.has(word) { fail row.refusal("\"{word}\" is listed twice") }
+    frequencies[word] = parse_frequency(row.cells[frequency_column], has_decimal_comma)
+      else fail row.refusal("the frequency of \"{word}\" has to be 0 or more, written as {example}")
+  }
+
+  frequencies
+}
+
+pub fn Lexicon.read(
+  text: Str,
+  take inventory: Inventory,
+  frequencies: Map<Text, Frequency>,
+) -> Lexicon {
+  sheet = Sheet.parse(text)
+  word_column = sheet.column("word")
+  sounds_column = sheet.column("sounds")
+
+  var words = List<Word>(), by_spelling = Map<Text, WordId>()
+  for row in sheet.rows {
+    spelling = row.cells[word_column]
+    if spelling.is_empty() { fail row.refusal("the word is missing") }
+    if by_spelling.has(spelling) { fail row.refusal("\"{spelling}\" is listed twice") }
+
+    pronunciation = Pronunciation.read(row.cells[sounds_column], inventory) catch e {
+      fail row.refusal(match e {
+        UnknownSound(unknown) => "unknown sound \"{unknown.symbol}\" in \"{spelling}\""
+        Malformed(problem) => "\"{spelling}\" can't be pronounced: {problem.message}"
+      })
+    }
+
+    frequency =
+      frequencies.get(spelling) else fail row.refusal("\"{spelling}\" isn't in the frequency list")
+    by_spelling[spelling] = words.size
+    words.push(Word { spelling, pronunciation, frequency })
+  }
+
+  Lexicon { inventory, words, by_spelling }
+}
+
+pub fn Lexicon.find(self, spelling: Str) -> WordId? { @by_spelling.get(spelling) }
