@@ -5,6 +5,7 @@ import ./sounds { Inventory }
 pub const demo_features: Str = embed "../demo/features.csv"
 pub const demo_pronunciations: Str = embed "../demo/pronunciations.csv"
 pub const demo_frequencies: Str = embed "../demo/frequencies.csv"
+pub const demo_trials: Str = embed "../demo/trials.csv"
 
 pub fn demo_lexicon() -> Lexicon {
   Lexicon.read(
@@ -23,3 +24,5 @@ pub fn lexicon_of(rows: [Text]) -> Lexicon {
 pub fn id_of(lexicon: Lexicon, spelling: Str) -> WordId {
   lexicon.find(spelling) else panic("the test names a word that's in its lexicon")
 }
+
+pub const trials_header = "trial,target,picture2,role2,picture3,role3,picture4,role4"
