@@ -1,5 +1,5 @@
 // The words that the listener knows, from the pronunciation list and the frequency list.
-import ./pronunciation { Malformed, Pronunciation }
+import ./pronunciation { Malformed, OnsetSize, Pronunciation, Relation }
 import ./sheet { Sheet }
 import ./sounds { Inventory, UnknownSound }
 
@@ -72,3 +72,9 @@ pub fn Lexicon.read(
 }
 
 pub fn Lexicon.find(self, spelling: Str) -> WordId? { @by_spelling.get(spelling) }
+
+pub fn Lexicon.spelling(self, word: WordId) -> Str { @words[word].spelling }
+
+pub fn Lexicon.relation(self, a: WordId, b: WordId, onset_size: OnsetSize) -> Relation {
+  @words[a].pronunciation.relation(@words[b].pronunciation, onset_size)
+}
