@@ -1,0 +1,111 @@
+// The network, which has one unit for each word. README.md gives its equations.
+import ./fit { Level, Millionths, MismatchWeight, Speech, one }
+import ./lexicon { Lexicon, Word, WordId }
+import ./sounds { SoundId }
+
+pub const step_ms = 10
+
+pub data Parameters {
+  sound_steps: Int,
+  silent_steps: Size,
+  excitation: Level,
+  inhibition: Level,
+  decay: Level,
+  mismatch: MismatchWeight,
+  frequency_weight: Level,
+} where sound_steps >= 1
+
+// The activations at each step, starting at rest before the first sound. A frame has one for each
+// of `contenders`. The other words are never excited, and stay at 0.
+pub data Race { contenders: List<WordId>, frames: List<List<Level>> }
+
+pub fn Race.curve(self, word: WordId) -> List<Level> {
+  column = @contenders.find(word) else return List.filled(@frames.size, 0)
+  @frames.map(frame => frame[column])
+}
+
+// `inputs` has the word's excitation, in millionths, at each point where `Speech.fits` gives a fit.
+type Unit { sounds: List<SoundId>, inputs: List<Size> }
+
+// Frequency counts by its logarithm, and raises the most frequent word's input by the whole weight.
+fn frequency_gain(word: Word, top_frequency: F64, weight: Level) -> Int {
+  scale = top_frequency.log1p()
+  if scale == 0.0 { return one }
+  share = word.frequency.log1p() / scale
+  one + ((F64(weight.units) * share).round().to_int() else panic("the share is at most 1"))
+}
+
+fn Unit.new(word: Word, fits: [Level], top_frequency: F64, parameters: Parameters) -> Unit {
+  rate = parameters.excitation.units
+    * frequency_gain(word, top_frequency, parameters.frequency_weight) / one
+  Unit {
+    sounds: Set.of(word.pronunciation.sounds).keys(),
+    inputs: fits.map(fit => fit.units * rate / one),
+  }
+}
+
+// A sound's effect builds up evenly while it lasts. After the closing silence, the input stays.
+fn Unit.input_at(self, step: Size, sound_steps: Int) -> Size {
+  finished = step / sound_steps
+  if finished >= @inputs.size - 1 { return @inputs[@inputs.size - 1] }
+  elapsed = step % sound_steps
+  (@inputs[finished] * (sound_steps - elapsed) + @inputs[finished + 1] * elapsed) / sound_steps
+}
+
+// Squaring lets one strong word suppress more than a crowd of faint ones does.
+fn output_of(activation: Level) -> Size { activation.units * activation.units / one }
+
+// Excitation pulls a word toward 1, while decay and its rivals pull it toward 0.
+fn next_activation(activation: Level, excitation: Size, suppression: Size) -> Level {
+  claim if excitation == 0 { result <= activation }
+  claim if suppression == 0 { result >= activation }
+
+  Millionths.units((activation.units + excitation) * one / (one + excitation + suppression))
+}
+
+// A word is suppressed by each other word, in proportion to how many of its sounds that one has
+// too. Adding up the outputs by sound gives that without visiting every pair of words.
+fn next_frame(
+  frame: [Level],
+  units: [Unit],
+  step: Size,
+  sound_count: Size,
+  parameters: Parameters,
+) -> List<Level> {
+  var outputs_by_sound = List.filled(sound_count, 0)
+  for at, unit in units {
+    output = output_of(frame[at])
+    for sound in unit.sounds { outputs_by_sound[sound] += output }
+  }
+
+  List.filled_by(units.size, at => {
+    unit = units[at]
+    rivals =
+      unit.sounds.sum(sound => outputs_by_sound[sound]) / unit.sounds.size - output_of(frame[at])
+    suppression = parameters.decay.units + parameters.inhibition.units * rivals / one
+    next_activation(frame[at], unit.input_at(step, parameters.sound_steps), suppression)
+  })
+}
+
+// Plays a word's sounds to the network, and then silence.
+pub fn listen(heard: [SoundId], lexicon: Lexicon, parameters: Parameters) -> Race {
+  speech = Speech(heard, lexicon.inventory)
+  top_frequency = lexicon.words.map(word => F64(word.frequency)).max() else 0.0
+
+  var contenders = List<WordId>(), units = List<Unit>()
+  for id, word in lexicon.words {
+    fits = speech.fits(word.pronunciation.sounds, parameters.mismatch)
+    if fits.all(fit => fit == 0) { continue }
+    contenders.push(id)
+    units.push(Unit(word, fits, top_frequency, parameters))
+  }
+
+  var frames: List<List<Level>> = [List.filled(units.size, 0)]
+  for step in 1..=heard.size * parameters.sound_steps + parameters.silent_steps {
+    frames.push(
+      next_frame(frames[step - 1], units, step, lexicon.inventory.sounds.size, parameters)
+    )
+  }
+
+  Race { contenders, frames }
+}
