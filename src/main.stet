@@ -3,7 +3,9 @@ import cli
 import io
 import parallel
 import system
+import ./fit { Level, MismatchWeight }
 import ./lexicon { Lexicon, read_frequencies }
+import ./network { Parameters, step_ms }
 import ./prediction { Prediction, Settings, predict }
 import ./pronunciation { OnsetSize }
 import ./sheet { Refusal }
@@ -13,17 +15,47 @@ import ./trials { read_trials }
 
 // Predicts how words compete while one is heard, in trials with four pictures.
 data Options {
-  features: cli.File,           // table of sound, vowel and any features
-  pronunciations: cli.File,     // table of word and sounds
-  frequencies: cli.File,        // table of word and frequency
-  trials: cli.File,             // table of trial, target, picture2, role2, and so on to role4
-  out: cli.File,                // folder for the results
-  onset_sounds: OnsetSize = 2,  // sounds that make a shared beginning
+  features: cli.File,             // table of sound, vowel and any features
+  pronunciations: cli.File,       // table of word and sounds
+  frequencies: cli.File,          // table of word and frequency
+  trials: cli.File,               // table of trial, target, picture2, role2, and so on to role4
+  out: cli.File,                  // folder for the results
+  onset_sounds: OnsetSize = 2,    // sounds that make a shared beginning
+  rivals: Size = 3,               // unpictured words whose curves are reported
+  sound_ms: SoundMs = 80,         // how long each sound lasts
+  silence_ms: Ms = 1000,          // how long a trial goes on after its word
+  excitation: Level = 0.05,       // how fast a fitting word rises
+  inhibition: Level = 0.15,       // how much overlapping words suppress one another
+  decay: Level = 0.04,            // how fast activation fades
+  mismatch: MismatchWeight = 3,   // how much a wrong sound weakens a word
+  frequency_weight: Level = 0.3,  // extra input for the most frequent word
 }
+
+// A trial keeps all of its steps in memory, so its times are bounded, far above those of real
+// speech.
+type Ms = Int
+  where 0 <= it <= 10_000 and it % step_ms == 0, "has to be a multiple of 10, from 0 to 10000"
+
+type SoundMs = Int
+  where 10 <= it <= 1000 and it % step_ms == 0, "has to be a multiple of 10, from 10 to 1000"
 
 Options is cli.Cli { out as "--out FOLDER" }
 
-fn Options.settings(self) -> Settings { Settings { onset_size: @onset_sounds } }
+fn Options.settings(self) -> Settings {
+  Settings {
+    onset_size: @onset_sounds,
+    rival_count: @rivals,
+    network: Parameters {
+      sound_steps: @sound_ms / step_ms,
+      silent_steps: @silence_ms / step_ms,
+      excitation: @excitation,
+      inhibition: @inhibition,
+      decay: @decay,
+      mismatch: @mismatch,
+      frequency_weight: @frequency_weight,
+    },
+  }
+}
 
 data Failure { exit_code: u8, message: Text }
 
@@ -33,11 +65,13 @@ const output_lost: u8 = 3
 
 table Output  | file_name: Str {
   competitors | "competitors.csv"
+  activations | "activations.csv"
 }
 
 fn Output.contents(self, predictions: [Prediction], lexicon: Lexicon) -> Text {
   match self {
     :competitors => tables.competitors(predictions, lexicon)
+    :activations => tables.activations(predictions, lexicon)
   }
 }
 

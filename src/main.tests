@@ -40,6 +40,36 @@ test "a target's competitors are listed, whether or not they're pictured" with s
   })
 }
 
+// At 10 ms half of the first sound has arrived, so the input is 0.5 * 0.5 and the activation is
+// 0.25 / (1 + 0.25 + 0.25).
+test "the four pictures and the strongest other words each have a curve" with scenarios {
+  with_demo(() => {
+    timing = "--sound-ms 20 --silence-ms 100 --rivals 2"
+    rates = "--excitation 0.5 --decay 0.25 --frequency-weight 0"
+    expect run_command("{lists} --trials one.csv --out results {timing} {rates}").exit_code == 0
+    rows = result_file("activations.csv").lines().map(row => Text(row))
+    expect rows[..3] == [
+      "trial,word,role,time_ms,activation",
+      "k,klok,target,0,0.000000",
+      "k,klok,target,10,0.166666",
+    ]
+    expect rows.size == 1 + 6 * 19
+    expect rows.filter(row => row.contains(",180,")).map(row => Text(row.cut_text(",180,").0)) == [
+      "k,klok,target",
+      "k,sok,rhyme",
+      "k,muur,unrelated",
+      "k,vaas,unrelated",
+      "k,klomp,unpictured",
+      "k,klepel,unpictured",
+    ]
+  })
+}
+
+test "a setting that's out of range is refused" with scenarios {
+  option = each("--sound-ms 0", "--sound-ms 85", "--silence-ms -10", "--decay 1.1", "--rivals -1")
+  with_demo(() => { expect run_command("{usual} {option}").exit_code == 2 })
+}
+
 test "an unknown sound is refused, and the earlier results stay" with scenarios {
   with_demo(() => {
     expect run_command(usual).exit_code == 0

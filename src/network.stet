@@ -24,6 +24,16 @@ pub fn Race.curve(self, word: WordId) -> List<Level> {
   @frames.map(frame => frame[column])
 }
 
+// Returns each contender's highest activation.
+pub fn Race.peaks(self) -> List<Level> {
+  var peaks: List<Level> = List.filled(@contenders.size, 0)
+  for frame in @frames {
+    for column, activation in frame { peaks[column] = max(peaks[column], activation) }
+  }
+
+  peaks
+}
+
 // `inputs` has the word's excitation, in millionths, at each point where `Speech.fits` gives a fit.
 type Unit { sounds: List<SoundId>, inputs: List<Size> }
 

@@ -1,6 +1,7 @@
 // The result tables. Each has one observation to a row, as statistics programs expect.
 import csv
 import ./lexicon { Lexicon }
+import ./network { step_ms }
 import ./prediction { Prediction }
 
 fn table_with(columns: [Text]) -> csv.Writer {
@@ -24,6 +25,21 @@ pub fn competitors(predictions: [Prediction], lexicon: Lexicon) -> Text {
         competitor.relation.name,
         yes_or_no(pictured.has(competitor.word)),
       ])
+    }
+  }
+
+  out.take_text()
+}
+
+pub fn activations(predictions: [Prediction], lexicon: Lexicon) -> Text {
+  var out = table_with(["trial", "word", "role", "time_ms", "activation"])
+  for prediction in predictions {
+    roles = prediction.trial.roles() + prediction.rivals.map(_ => Text("unpictured"))
+    for at, curve in prediction.pictured + prediction.rivals {
+      word = lexicon.spelling(curve.word)
+      for step, activation in curve.activations {
+        out.write_row([prediction.trial.name, word, roles[at], "{step * step_ms}", "{activation}"])
+      }
     }
   }
 

@@ -11,6 +11,11 @@ pub data Trial { name: Text, target: WordId, others: List<Picture> } where other
 // Returns the four pictured words, with the target first.
 pub fn Trial.pictured(self) -> List<WordId> { [@target] + @others.map(picture => picture.word) }
 
+// Returns the role of each of `pictured`.
+pub fn Trial.roles(self) -> List<Text> {
+  [Text("target")] + @others.map(picture => Text(picture.planned.name))
+}
+
 fn word_in(row: Row, column: Size, lexicon: Lexicon) -> WordId {
   lexicon.find(row.cells[column])
     else fail row.refusal("\"{row.cells[column]}\" isn't in the pronunciation list")
