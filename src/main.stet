@@ -2,14 +2,17 @@
 import cli
 import io
 import parallel
+import printf
 import system
 import ./fit { Level, MismatchWeight }
 import ./lexicon { Lexicon, read_frequencies }
 import ./network { Parameters, step_ms }
 import ./prediction { Prediction, Settings, predict }
 import ./pronunciation { OnsetSize }
+import ./recognition { Criterion, Lead }
 import ./sheet { Refusal }
 import ./sounds { Inventory }
+import ./summary
 import ./tables
 import ./trials { read_trials }
 
@@ -20,6 +23,8 @@ data Options {
   frequencies: cli.File,          // table of word and frequency
   trials: cli.File,               // table of trial, target, picture2, role2, and so on to role4
   out: cli.File,                  // folder for the results
+  lead: Lead = 0.2,               // how far a word must be ahead of all others to be recognized
+  hold_ms: Ms = 100,              // how long it must stay that far ahead
   onset_sounds: OnsetSize = 2,    // sounds that make a shared beginning
   rivals: Size = 3,               // unpictured words whose curves are reported
   sound_ms: SoundMs = 80,         // how long each sound lasts
@@ -45,6 +50,7 @@ fn Options.settings(self) -> Settings {
   Settings {
     onset_size: @onset_sounds,
     rival_count: @rivals,
+    criterion: Criterion { lead: @lead, hold_steps: @hold_ms / step_ms },
     network: Parameters {
       sound_steps: @sound_ms / step_ms,
       silent_steps: @silence_ms / step_ms,
@@ -66,12 +72,14 @@ const output_lost: u8 = 3
 table Output  | file_name: Str {
   competitors | "competitors.csv"
   activations | "activations.csv"
+  recognition | "recognition.csv"
 }
 
 fn Output.contents(self, predictions: [Prediction], lexicon: Lexicon) -> Text {
   match self {
     :competitors => tables.competitors(predictions, lexicon)
     :activations => tables.activations(predictions, lexicon)
+    :recognition => tables.recognition(predictions, lexicon)
   }
 }
 
@@ -123,6 +131,12 @@ fn run(options: Options) {
   predictions = parallel.map(trials, trial => predict(trial, lexicon, settings))
   save_results(options, predictions, lexicon) catch io.Error(e) {
     fail Failure { exit_code: output_lost, message: "the results are incomplete: {e.unquoted()}" }
+  }
+
+  for prediction in predictions {
+    for line in summary.describe(prediction, lexicon) {
+      Console.print(printf.replace_control_chars(line))
+    }
   }
 }
 

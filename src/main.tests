@@ -24,6 +24,12 @@ fn with_demo(scene: fn()) {
 
 fn result_file(name: Str) -> Text { read_file("results/{name}") else panic("{name} was written") }
 
+fn rows_of(name: Str) -> List<List<Text>> {
+  result_file(name).lines()[1..].map(line => line.split(',').map(cell => Text(cell)))
+}
+
+fn number(cell: Str) -> Int { cell.to_int() else panic("{cell} is a number") }
+
 test "a target's competitors are listed, whether or not they're pictured" with scenarios {
   with_demo(() => {
     expect run_command("{lists} --trials one.csv --out results").exit_code == 0
@@ -65,8 +71,49 @@ test "the four pictures and the strongest other words each have a curve" with sc
   })
 }
 
+test "a trial ends with its target, another word or no decision" with scenarios {
+  with_demo(() => {
+    expect run_command(usual).stdout.lines().has("Trial 1, kabel: recognized at 430 ms")
+    rows = result_file("recognition.csv")
+    expect rows.starts_with("trial,target,word_end_ms,outcome,recognized,time_ms\n")
+    expect rows.lines().has("1,kabel,400,target,kabel,430")
+    expect rows.lines().has("6,hart,320,undecided,,")
+
+    hasty = run_command("{usual} --lead 0.01 --hold-ms 20")
+    expect hasty.stdout.lines().has("Trial 1, kabel: mistaken for kamer at 120 ms")
+    expect result_file("recognition.csv").lines().has("1,kabel,400,other_word,kamer,120")
+  })
+}
+
+// This checks the recognition time against the curves that the researcher is given.
+test "the reported curves show the lead being held for just the required time" with scenarios {
+  hold_ms = each(0, 100, 250)
+  with_demo(() => {
+    options = "--lead 0.15 --hold-ms {hold_ms} --rivals 100"
+    expect run_command("{lists} --trials one.csv --out results {options}").exit_code == 0
+    var target = Map<Int, Int>(), best_other = Map<Int, Int>()
+    for row in rows_of("activations.csv") {
+      edit highest = if row[2] == "target" { target } else { best_other }
+      highest[number(row[3])] =
+        max(highest.get(number(row[3])) else 0, number(row[4].replace(".", "")))
+    }
+
+    time = number(rows_of("recognition.csv")[0][5])
+    for ms in 0..=time by 10 {
+      expect (target[ms] - best_other[ms] >= 150_000) == (ms >= time - hold_ms)
+    }
+  })
+}
+
 test "a setting that's out of range is refused" with scenarios {
-  option = each("--sound-ms 0", "--sound-ms 85", "--silence-ms -10", "--decay 1.1", "--rivals -1")
+  option = each(
+    "--sound-ms 0",
+    "--sound-ms 85",
+    "--silence-ms -10",
+    "--decay 1.1",
+    "--lead 0",
+    "--rivals -1",
+  )
   with_demo(() => { expect run_command("{usual} {option}").exit_code == 2 })
 }
 

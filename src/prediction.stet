@@ -3,16 +3,26 @@ import ./fit { Level }
 import ./lexicon { Lexicon, WordId }
 import ./network { Parameters, Race, listen }
 import ./pronunciation { OnsetSize, Relation }
+import ./recognition { Criterion, recognize }
 import ./trials { Trial }
 
-pub data Settings { onset_size: OnsetSize, network: Parameters, rival_count: Size }
+pub data Settings {
+  onset_size: OnsetSize,
+  network: Parameters,
+  criterion: Criterion,
+  rival_count: Size,
+}
 
 pub data Competitor { word: WordId, relation: Relation }
 
 pub data Curve { word: WordId, activations: List<Level> }
 
+pub type Outcome = recognized(word: WordId, step: Size) | undecided
+
 pub data Prediction {
   trial: Trial,
+  word_steps: Size,  // how long the spoken word lasts
+  outcome: Outcome,
   competitors: List<Competitor>,
   pictured: List<Curve>,  // in the trial's order, with the target first
   rivals: List<Curve>,    // words with no picture, strongest first
@@ -44,11 +54,19 @@ fn strongest_rivals(race: Race, trial: Trial, lexicon: Lexicon, count: Size) -> 
   rivals.first_items(count).map(((word, _)) => word)
 }
 
+fn outcome_of(race: Race, criterion: Criterion) -> Outcome {
+  found = recognize(race.frames, criterion) else return :undecided
+  :recognized(race.contenders[found.column], found.step)
+}
+
 pub fn predict(trial: Trial, lexicon: Lexicon, settings: Settings) -> Prediction {
-  race = listen(lexicon.words[trial.target].pronunciation.sounds, lexicon, settings.network)
+  heard = lexicon.words[trial.target].pronunciation.sounds
+  race = listen(heard, lexicon, settings.network)
   rivals = strongest_rivals(race, trial, lexicon, settings.rival_count)
   Prediction {
     trial,
+    word_steps: heard.size * settings.network.sound_steps,
+    outcome: outcome_of(race, settings.criterion),
     competitors: competitors_of(trial.target, lexicon, settings.onset_size),
     pictured: trial.pictured().map(word => Curve { word, activations: race.curve(word) }),
     rivals: rivals.map(word => Curve { word, activations: race.curve(word) }),

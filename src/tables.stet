@@ -45,3 +45,27 @@ pub fn activations(predictions: [Prediction], lexicon: Lexicon) -> Text {
 
   out.take_text()
 }
+
+pub fn recognition(predictions: [Prediction], lexicon: Lexicon) -> Text {
+  var out = table_with(["trial", "target", "word_end_ms", "outcome", "recognized", "time_ms"])
+  for prediction in predictions {
+    trial = prediction.trial
+    outcome: List<Text> = match prediction.outcome {
+      :recognized(word, step) => [
+        if word == trial.target { "target" } else { "other_word" },
+        lexicon.spelling(word),
+        "{step * step_ms}",
+      ]
+      :undecided => ["undecided", "", ""]
+    }
+
+    about: List<Text> = [
+      trial.name,
+      lexicon.spelling(trial.target),
+      "{prediction.word_steps * step_ms}",
+    ]
+    out.write_row(about + outcome)
+  }
+
+  out.take_text()
+}

@@ -1,0 +1,31 @@
+// Each frame is written as one digit for each word, in tenths. The lead is 0.2.
+fn decide(frames: Str, hold_steps: Size) -> Recognition? {
+  levels: List<List<Level>> = frames.words().map(frame => {
+    frame.bytes.map(digit => Millionths.units(Int(digit - '0') * 100_000))
+  })
+
+  recognize(levels, Criterion { lead: 0.2, hold_steps })
+}
+
+test "a lead that's exactly enough counts, once it has lasted exactly long enough" {
+  expect decide("00 12 13 24 35 09", 2) == Recognition { column: 1, step: 4 }
+  expect decide("00 12 13", 0) == Recognition { column: 1, step: 2 }
+}
+
+test "a trial that ends during the hold is undecided" { expect decide("00 12 13 24", 2) is none }
+
+test "losing the lead starts the hold again" {
+  expect decide("90 90 98 90 90", 2) is none
+  expect decide("90 90 98 90 90 90", 2) == Recognition { column: 0, step: 5 }
+}
+
+test "a new leader doesn't inherit the old one's time" { expect decide("90 90 09 09", 2) is none }
+
+test "the lead is over every other word, and over rest" {
+  expect decide(each("909 909", "918 918", "1 1", ""), 1) is none
+  expect decide("2 2", 1) == Recognition { column: 0, step: 1 }
+}
+
+test "the first recognition stands" {
+  expect decide("50 50 09 09 09", 1) == Recognition { column: 0, step: 1 }
+}
