@@ -6,6 +6,7 @@ import printf
 import system
 import ./fit { Level, MismatchWeight }
 import ./lexicon { Lexicon, read_frequencies }
+import ./looks { Focus, Gaze }
 import ./network { Parameters, step_ms }
 import ./prediction { Prediction, Settings, predict }
 import ./pronunciation { OnsetSize }
@@ -27,6 +28,8 @@ data Options {
   hold_ms: Ms = 100,              // how long it must stay that far ahead
   onset_sounds: OnsetSize = 2,    // sounds that make a shared beginning
   rivals: Size = 3,               // unpictured words whose curves are reported
+  focus: Focus = 7,               // how strongly looks favor the more active pictures
+  look_delay_ms: Ms = 200,        // how long the eyes take to follow
   sound_ms: SoundMs = 80,         // how long each sound lasts
   silence_ms: Ms = 1000,          // how long a trial goes on after its word
   excitation: Level = 0.05,       // how fast a fitting word rises
@@ -51,6 +54,7 @@ fn Options.settings(self) -> Settings {
     onset_size: @onset_sounds,
     rival_count: @rivals,
     criterion: Criterion { lead: @lead, hold_steps: @hold_ms / step_ms },
+    gaze: Gaze { focus: @focus, delay_steps: @look_delay_ms / step_ms },
     network: Parameters {
       sound_steps: @sound_ms / step_ms,
       silent_steps: @silence_ms / step_ms,
@@ -73,6 +77,7 @@ table Output  | file_name: Str {
   competitors | "competitors.csv"
   activations | "activations.csv"
   recognition | "recognition.csv"
+  looks       | "looks.csv"
 }
 
 fn Output.contents(self, predictions: [Prediction], lexicon: Lexicon) -> Text {
@@ -80,6 +85,7 @@ fn Output.contents(self, predictions: [Prediction], lexicon: Lexicon) -> Text {
     :competitors => tables.competitors(predictions, lexicon)
     :activations => tables.activations(predictions, lexicon)
     :recognition => tables.recognition(predictions, lexicon)
+    :looks => tables.looks(predictions, lexicon)
   }
 }
 

@@ -30,6 +30,8 @@ fn rows_of(name: Str) -> List<List<Text>> {
 
 fn number(cell: Str) -> Int { cell.to_int() else panic("{cell} is a number") }
 
+fn fraction(cell: Str) -> F64 { cell.to_float() else panic("{cell} is a number") }
+
 test "a target's competitors are listed, whether or not they're pictured" with scenarios {
   with_demo(() => {
     expect run_command("{lists} --trials one.csv --out results").exit_code == 0
@@ -101,6 +103,24 @@ test "the reported curves show the lead being held for just the required time" w
     time = number(rows_of("recognition.csv")[0][5])
     for ms in 0..=time by 10 {
       expect (target[ms] - best_other[ms] >= 150_000) == (ms >= time - hold_ms)
+    }
+  })
+}
+
+test "the looks follow the reported activations, after the delay" with scenarios {
+  with_demo(() => {
+    options = "--focus 5 --look-delay-ms 150 --rivals 0"
+    expect run_command("{lists} --trials one.csv --out results {options}").exit_code == 0
+    looks = rows_of("looks.csv")
+    expect looks.filter(row => number(row[3]) <= 150).all(row => row[4] == "0.2500")
+
+    active = rows_of("activations.csv").filter(row => row[3] == "400")
+    strengths = active.map(row => (5.0 * fraction(row[4])).exp())
+    later = looks.filter(row => row[3] == "550")
+    expect later.size == 4
+    for at, row in later {
+      expect row[..3] == active[at][..3]
+      expect (fraction(row[4]) - strengths[at] / strengths.sum()).abs() < 0.0001
     }
   })
 }

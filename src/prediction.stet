@@ -1,6 +1,7 @@
 // Works out all that's reported about one trial.
 import ./fit { Level }
 import ./lexicon { Lexicon, WordId }
+import ./looks { Gaze, Share, looks_over_time }
 import ./network { Parameters, Race, listen }
 import ./pronunciation { OnsetSize, Relation }
 import ./recognition { Criterion, recognize }
@@ -10,6 +11,7 @@ pub data Settings {
   onset_size: OnsetSize,
   network: Parameters,
   criterion: Criterion,
+  gaze: Gaze,
   rival_count: Size,
 }
 
@@ -24,8 +26,9 @@ pub data Prediction {
   word_steps: Size,  // how long the spoken word lasts
   outcome: Outcome,
   competitors: List<Competitor>,
-  pictured: List<Curve>,  // in the trial's order, with the target first
-  rivals: List<Curve>,    // words with no picture, strongest first
+  pictured: List<Curve>,     // in the trial's order, with the target first
+  rivals: List<Curve>,       // words with no picture, strongest first
+  looks: List<List<Share>>,  // for each step, the share of each of `pictured`
 }
 
 // Returns every other word that shares a beginning or a rhyme with the target.
@@ -62,13 +65,15 @@ fn outcome_of(race: Race, criterion: Criterion) -> Outcome {
 pub fn predict(trial: Trial, lexicon: Lexicon, settings: Settings) -> Prediction {
   heard = lexicon.words[trial.target].pronunciation.sounds
   race = listen(heard, lexicon, settings.network)
+  pictured = trial.pictured().map(word => Curve { word, activations: race.curve(word) })
   rivals = strongest_rivals(race, trial, lexicon, settings.rival_count)
   Prediction {
     trial,
     word_steps: heard.size * settings.network.sound_steps,
     outcome: outcome_of(race, settings.criterion),
     competitors: competitors_of(trial.target, lexicon, settings.onset_size),
-    pictured: trial.pictured().map(word => Curve { word, activations: race.curve(word) }),
+    looks: looks_over_time(pictured.map(curve => curve.activations), settings.gaze),
+    pictured,
     rivals: rivals.map(word => Curve { word, activations: race.curve(word) }),
   }
 }

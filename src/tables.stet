@@ -69,3 +69,17 @@ pub fn recognition(predictions: [Prediction], lexicon: Lexicon) -> Text {
 
   out.take_text()
 }
+
+pub fn looks(predictions: [Prediction], lexicon: Lexicon) -> Text {
+  var out = table_with(["trial", "word", "role", "time_ms", "share"])
+  for prediction in predictions {
+    for at, role in prediction.trial.roles() {
+      word = lexicon.spelling(prediction.pictured[at].word)
+      for step, shares in prediction.looks {
+        out.write_row([prediction.trial.name, word, role, "{step * step_ms}", "{shares[at]}"])
+      }
+    }
+  }
+
+  out.take_text()
+}

@@ -1,0 +1,29 @@
+test "pictures at rest share the looks evenly" {
+  expect shares_of([0, 0, 0, 0], 7) == [0.25, 0.25, 0.25, 0.25]
+}
+
+// e / (e + 3) is 0.47537, and the others have 0.17488 each. Rounding all four up would be too much.
+test "shares follow Luce's choice rule" {
+  expect shares_of([0, 0.5, 0, 0], 2) == [0.1749, 0.4753, 0.1749, 0.1749]
+  expect shares_of([0, 1, 0, 0], 100) == [0, 1, 0, 0]
+}
+
+test "a more active picture never gets fewer looks" (activations: [Level; 4], focus: Focus) {
+  shares = shares_of(activations, focus)
+  expect shares.sum(share => share) == 1
+  for a in 0..4 {
+    for b in 0..4 {
+      if activations[a] > activations[b] { expect shares[a] >= shares[b] }
+    }
+  }
+}
+
+test "that holds for the smallest difference too" (other: Level, focus: Focus) {
+  shares = shares_of([0, 0, 0.000001, other], focus)
+  expect shares[2] >= shares[0]
+}
+
+test "the eyes lag behind the network" {
+  looks = looks_over_time([[0, 1, 0], [0, 0, 1]], Gaze { focus: 100, delay_steps: 2 })
+  expect looks == [[0.5, 0.5], [0.5, 0.5], [0.5, 0.5], [1, 0], [0, 1]]
+}
