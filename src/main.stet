@@ -27,6 +27,7 @@ data Options {
   lead: Lead = 0.2,               // how far a word must be ahead of all others to be recognized
   hold_ms: Ms = 100,              // how long it must stay that far ahead
   onset_sounds: OnsetSize = 2,    // sounds that make a shared beginning
+  tolerance: Level = 0.05,        // activation above which an unplanned word counts as competing
   rivals: Size = 3,               // unpictured words whose curves are reported
   focus: Focus = 7,               // how strongly looks favor the more active pictures
   look_delay_ms: Ms = 200,        // how long the eyes take to follow
@@ -54,6 +55,7 @@ fn Options.settings(self) -> Settings {
     onset_size: @onset_sounds,
     rival_count: @rivals,
     criterion: Criterion { lead: @lead, hold_steps: @hold_ms / step_ms },
+    tolerance: @tolerance,
     gaze: Gaze { focus: @focus, delay_steps: @look_delay_ms / step_ms },
     network: Parameters {
       sound_steps: @sound_ms / step_ms,
@@ -78,6 +80,7 @@ table Output  | file_name: Str {
   activations | "activations.csv"
   recognition | "recognition.csv"
   looks       | "looks.csv"
+  spoilers    | "spoilers.csv"
 }
 
 fn Output.contents(self, predictions: [Prediction], lexicon: Lexicon) -> Text {
@@ -86,6 +89,7 @@ fn Output.contents(self, predictions: [Prediction], lexicon: Lexicon) -> Text {
     :activations => tables.activations(predictions, lexicon)
     :recognition => tables.recognition(predictions, lexicon)
     :looks => tables.looks(predictions, lexicon)
+    :spoilers => tables.spoilers(predictions, lexicon)
   }
 }
 

@@ -77,13 +77,13 @@ test "a trial ends with its target, another word or no decision" with scenarios 
   with_demo(() => {
     expect run_command(usual).stdout.lines().has("Trial 1, kabel: recognized at 430 ms")
     rows = result_file("recognition.csv")
-    expect rows.starts_with("trial,target,word_end_ms,outcome,recognized,time_ms\n")
-    expect rows.lines().has("1,kabel,400,target,kabel,430")
-    expect rows.lines().has("6,hart,320,undecided,,")
+    expect rows.starts_with("trial,target,word_end_ms,outcome,recognized,time_ms,spoiled\n")
+    expect rows.lines().has("1,kabel,400,target,kabel,430,no")
+    expect rows.lines().has("6,hart,320,undecided,,,yes")
 
     hasty = run_command("{usual} --lead 0.01 --hold-ms 20")
     expect hasty.stdout.lines().has("Trial 1, kabel: mistaken for kamer at 120 ms")
-    expect result_file("recognition.csv").lines().has("1,kabel,400,other_word,kamer,120")
+    expect result_file("recognition.csv").lines().has("1,kabel,400,other_word,kamer,120,no")
   })
 }
 
@@ -122,6 +122,33 @@ test "the looks follow the reported activations, after the delay" with scenarios
       expect row[..3] == active[at][..3]
       expect (fraction(row[4]) - strengths[at] / strengths.sum()).abs() < 0.0001
     }
+  })
+}
+
+test "the demo's last three trials are spoiled, each in its own way" with scenarios {
+  with_demo(() => {
+    expect run_command(usual).stdout.lines() == [
+      "Trial 1, kabel: recognized at 430 ms",
+      "Trial 2, hamster: recognized at 450 ms",
+      "Trial 3, klok: recognized at 480 ms",
+      "Trial 4, konijn: recognized at 510 ms",
+      "  spoiled by trein: planned as unrelated, but its sounds make it rhyme",
+      "Trial 5, boom: recognized at 390 ms",
+      "  spoiled by bed: planned as unrelated, but it sounds close enough to draw looks",
+      "Trial 6, hart: undecided",
+      "  spoiled by hard: not pictured, but it keeps the target from being recognized",
+    ]
+    expect result_file("spoilers.csv").lines() == [
+      "trial,word,role,relation,reason",
+      "4,trein,unrelated,rhyme,wrong_relation",
+      "5,bed,unrelated,unrelated,active_distractor",
+      "6,hard,unpictured,homophone,blocks_recognition",
+    ]
+
+    expect not run_command("{usual} --tolerance 0.3").stdout.contains("spoiled by bed")
+    expect run_command("{usual} --lead 0.01 --hold-ms 20").stdout.contains(
+      "spoiled by hand: not a planned competitor, but it's recognized in the target's place"
+    )
   })
 }
 

@@ -4,7 +4,8 @@ import ./lexicon { Lexicon, WordId }
 import ./looks { Gaze, Share, looks_over_time }
 import ./network { Parameters, Race, listen }
 import ./pronunciation { OnsetSize, Relation }
-import ./recognition { Criterion, recognize }
+import ./recognition { Criterion, Outcome, outcome_of }
+import ./spoilers { Spoiler, spoilers_of_outcome, spoiling_pictures }
 import ./trials { Trial }
 
 pub data Settings {
@@ -12,6 +13,7 @@ pub data Settings {
   network: Parameters,
   criterion: Criterion,
   gaze: Gaze,
+  tolerance: Level,
   rival_count: Size,
 }
 
@@ -19,16 +21,20 @@ pub data Competitor { word: WordId, relation: Relation }
 
 pub data Curve { word: WordId, activations: List<Level> }
 
-pub type Outcome = recognized(word: WordId, step: Size) | undecided
-
 pub data Prediction {
   trial: Trial,
   word_steps: Size,  // how long the spoken word lasts
   outcome: Outcome,
+  spoilers: List<Spoiler>,
   competitors: List<Competitor>,
   pictured: List<Curve>,     // in the trial's order, with the target first
   rivals: List<Curve>,       // words with no picture, strongest first
   looks: List<List<Share>>,  // for each step, the share of each of `pictured`
+}
+
+// Returns how a word sounds like the target, which is unrelated unless it's one of the competitors.
+pub fn Prediction.relation_of(self, word: WordId) -> Relation {
+  @competitors.first_where(competitor => competitor.word == word)?.relation else :unrelated
 }
 
 // Returns every other word that shares a beginning or a rhyme with the target.
@@ -57,20 +63,19 @@ fn strongest_rivals(race: Race, trial: Trial, lexicon: Lexicon, count: Size) -> 
   rivals.first_items(count).map(((word, _)) => word)
 }
 
-fn outcome_of(race: Race, criterion: Criterion) -> Outcome {
-  found = recognize(race.frames, criterion) else return :undecided
-  :recognized(race.contenders[found.column], found.step)
-}
-
 pub fn predict(trial: Trial, lexicon: Lexicon, settings: Settings) -> Prediction {
   heard = lexicon.words[trial.target].pronunciation.sounds
   race = listen(heard, lexicon, settings.network)
+  outcome = outcome_of(race, settings.criterion)
+  spoilers = spoiling_pictures(trial, race, lexicon, settings.onset_size, settings.tolerance)
+    + spoilers_of_outcome(trial, race, outcome, settings.criterion, settings.tolerance)
   pictured = trial.pictured().map(word => Curve { word, activations: race.curve(word) })
   rivals = strongest_rivals(race, trial, lexicon, settings.rival_count)
   Prediction {
     trial,
     word_steps: heard.size * settings.network.sound_steps,
-    outcome: outcome_of(race, settings.criterion),
+    outcome,
+    spoilers,
     competitors: competitors_of(trial.target, lexicon, settings.onset_size),
     looks: looks_over_time(pictured.map(curve => curve.activations), settings.gaze),
     pictured,

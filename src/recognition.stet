@@ -1,5 +1,7 @@
 // Decides whether a word was recognized, and when.
 import ./fit { Level, Millionths }
+import ./lexicon { WordId }
+import ./network { Race }
 
 pub type Lead = Millionths where 0 < it <= 1
 pub data Criterion { lead: Lead, hold_steps: Size }
@@ -64,4 +66,11 @@ pub fn recognize(frames: [List<Level>], criterion: Criterion) -> Recognition? {
   }
 
   none
+}
+
+pub type Outcome = recognized(word: WordId, step: Size) | undecided
+
+pub fn outcome_of(race: Race, criterion: Criterion) -> Outcome {
+  found = recognize(race.frames, criterion) else return :undecided
+  :recognized(race.contenders[found.column], found.step)
 }

@@ -2,6 +2,20 @@
 import ./lexicon { Lexicon }
 import ./network { step_ms }
 import ./prediction { Prediction }
+import ./spoilers { Spoiler }
+
+fn explain(spoiler: Spoiler, prediction: Prediction) -> Text {
+  match spoiler.reason {
+    :wrong_relation => {
+      planned =
+        prediction.trial.planned(spoiler.word) else panic("only a picture has a planned role")
+      "planned as {planned.name}, but its sounds make it {prediction.relation_of(spoiler.word).name}"
+    }
+    :active_distractor => "planned as unrelated, but it sounds close enough to draw looks"
+    :recognized_instead => "not a planned competitor, but it's recognized in the target's place"
+    :blocks_recognition => "not pictured, but it keeps the target from being recognized"
+  }
+}
 
 pub fn describe(prediction: Prediction, lexicon: Lexicon) -> List<Text> {
   trial = prediction.trial
@@ -11,5 +25,10 @@ pub fn describe(prediction: Prediction, lexicon: Lexicon) -> List<Text> {
     :undecided => "undecided"
   }
 
-  ["Trial {trial.name}, {lexicon.spelling(trial.target)}: {outcome}"]
+  var lines: List<Text> = ["Trial {trial.name}, {lexicon.spelling(trial.target)}: {outcome}"]
+  for spoiler in prediction.spoilers {
+    lines.push("  spoiled by {lexicon.spelling(spoiler.word)}: {explain(spoiler, prediction)}")
+  }
+
+  lines
 }

@@ -47,7 +47,8 @@ pub fn activations(predictions: [Prediction], lexicon: Lexicon) -> Text {
 }
 
 pub fn recognition(predictions: [Prediction], lexicon: Lexicon) -> Text {
-  var out = table_with(["trial", "target", "word_end_ms", "outcome", "recognized", "time_ms"])
+  var out =
+    table_with(["trial", "target", "word_end_ms", "outcome", "recognized", "time_ms", "spoiled"])
   for prediction in predictions {
     trial = prediction.trial
     outcome: List<Text> = match prediction.outcome {
@@ -64,7 +65,7 @@ pub fn recognition(predictions: [Prediction], lexicon: Lexicon) -> Text {
       lexicon.spelling(trial.target),
       "{prediction.word_steps * step_ms}",
     ]
-    out.write_row(about + outcome)
+    out.write_row(about + outcome + [yes_or_no(not prediction.spoilers.is_empty())])
   }
 
   out.take_text()
@@ -78,6 +79,23 @@ pub fn looks(predictions: [Prediction], lexicon: Lexicon) -> Text {
       for step, shares in prediction.looks {
         out.write_row([prediction.trial.name, word, role, "{step * step_ms}", "{shares[at]}"])
       }
+    }
+  }
+
+  out.take_text()
+}
+
+pub fn spoilers(predictions: [Prediction], lexicon: Lexicon) -> Text {
+  var out = table_with(["trial", "word", "role", "relation", "reason"])
+  for prediction in predictions {
+    for spoiler in prediction.spoilers {
+      out.write_row([
+        prediction.trial.name,
+        lexicon.spelling(spoiler.word),
+        prediction.trial.planned(spoiler.word)?.name else "unpictured",
+        prediction.relation_of(spoiler.word).name,
+        spoiler.reason.name,
+      ])
     }
   }
 

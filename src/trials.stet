@@ -16,6 +16,16 @@ pub fn Trial.roles(self) -> List<Text> {
   [Text("target")] + @others.map(picture => Text(picture.planned.name))
 }
 
+// Returns none for the target, and for a word with no picture.
+pub fn Trial.planned(self, word: WordId) -> Relation? {
+  @others.first_where(picture => picture.word == word)?.planned
+}
+
+// Returns true for the target, and for a picture that's planned to compete with it.
+pub fn Trial.intends(self, word: WordId) -> Bool {
+  word == @target or (@planned(word) is some(role) and role is not :unrelated)
+}
+
 fn word_in(row: Row, column: Size, lexicon: Lexicon) -> WordId {
   lexicon.find(row.cells[column])
     else fail row.refusal("\"{row.cells[column]}\" isn't in the pronunciation list")

@@ -1,0 +1,89 @@
+// Finds the words that spoil a trial's comparison, by competing in a way that wasn't planned.
+import ./fit { Level }
+import ./lexicon { Lexicon, WordId }
+import ./network { Race }
+import ./pronunciation { OnsetSize, Relation }
+import ./recognition { Criterion, Outcome }
+import ./trials { Trial }
+
+pub type Reason =
+  | wrong_relation      // The picture isn't related to the target as planned.
+  | active_distractor   // The picture is unrelated as planned, but becomes active anyway.
+  | recognized_instead  // The word wasn't planned as a competitor, and is taken for the target.
+  | blocks_recognition  // The word has no picture, and stays too close for the target to win.
+
+pub data Spoiler { word: WordId, reason: Reason }
+
+// A word counts as competing once its activation is above `tolerance`.
+fn picture_fault(planned: Relation, actual: Relation, curve: [Level], tolerance: Level) -> Reason? {
+  if actual != planned { return :wrong_relation }
+  if planned is :unrelated and curve.any(activation => activation > tolerance) {
+    return :active_distractor
+  }
+
+  none
+}
+
+pub fn spoiling_pictures(
+  trial: Trial,
+  race: Race,
+  lexicon: Lexicon,
+  onset_size: OnsetSize,
+  tolerance: Level,
+) -> List<Spoiler> {
+  // A trial is passed exactly when its pictures are all as planned, and its distractors stay quiet.
+  claim result.is_empty() == every picture in trial.others {
+    lexicon.relation(trial.target, picture.word, onset_size) == picture.planned
+      and if picture.planned is :unrelated {
+        every activation in race.curve(picture.word) { activation <= tolerance }
+      }
+  }
+
+  var spoilers = List<Spoiler>()
+  for picture in trial.others {
+    actual = lexicon.relation(trial.target, picture.word, onset_size)
+    if picture_fault(picture.planned, actual, race.curve(picture.word), tolerance) is some(reason) {
+      spoilers.push(Spoiler { word: picture.word, reason })
+    }
+  }
+
+  spoilers
+}
+
+// Returns the words with no picture that deny the target its lead during its last chance to hold
+// it.
+fn blockers(trial: Trial, race: Race, criterion: Criterion, tolerance: Level) -> List<WordId> {
+  pictured = trial.pictured()
+  curve = race.curve(trial.target)
+  target = curve.last_items(criterion.hold_steps + 1)
+  frames = race.frames.last_items(criterion.hold_steps + 1)
+
+  var words = List<WordId>()
+  for column, word in race.contenders {
+    if pictured.has(word) { continue }
+    for step, frame in frames {
+      if frame[column] > tolerance and target[step] - frame[column] < criterion.lead {
+        words.push(word)
+        break
+      }
+    }
+  }
+
+  words
+}
+
+// Nearly every word has competitors with no picture, so one only counts if it changes the outcome.
+pub fn spoilers_of_outcome(
+  trial: Trial,
+  race: Race,
+  outcome: Outcome,
+  criterion: Criterion,
+  tolerance: Level,
+) -> List<Spoiler> {
+  match outcome {
+    :recognized(word, _) if trial.intends(word) => []
+    :recognized(word, _) => [Spoiler { word, reason: :recognized_instead }]
+    :undecided => blockers(trial, race, criterion, tolerance)
+      .map(word => { Spoiler { word, reason: :blocks_recognition } })
+  }
+}

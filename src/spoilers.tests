@@ -1,0 +1,68 @@
+import ./fit { Millionths }
+import ./helpers { lexicon_of }
+import ./trials { Picture }
+
+const words: List<Text> = [
+  "kat,k ɑ t,1",
+  "kam,k ɑ m,1",
+  "rat,r ɑ t,1",
+  "vis,v ɪ s,1",
+  "kast,k ɑ s t,1",
+]
+
+// The target is kat. Kam, rat and vis are pictured in these roles, and kast isn't.
+fn trial_with(roles: [Relation]) -> Trial {
+  others = List.filled_by(3, at => Picture { word: at + 1, planned: roles[at] })
+  Trial { name: "t", target: 0, others }
+}
+
+const sound_plan: List<Relation> = [:onset, :rhyme, :unrelated]
+
+// Each frame is written as one digit for each of `words`, in tenths.
+fn race_of(frames: Str) -> Race {
+  Race {
+    contenders: [0, 1, 2, 3, 4],
+    frames: frames.words().map(frame => {
+      frame.bytes.map(digit => Millionths.units(Int(digit - '0') * 100_000))
+    }),
+  }
+}
+
+fn picture_spoilers(roles: [Relation], frames: Str) -> List<Spoiler> {
+  spoiling_pictures(trial_with(roles), race_of(frames), lexicon_of(words), 2, 0.1)
+}
+
+fn outcome_spoilers(outcome: Outcome, frames: Str) -> List<Spoiler> {
+  criterion = Criterion { lead: 0.2, hold_steps: 1 }
+  spoilers_of_outcome(trial_with(sound_plan), race_of(frames), outcome, criterion, 0.1)
+}
+
+test "planned competitors may be as active as they like" {
+  expect picture_spoilers(sound_plan, "00000 99919").is_empty()
+}
+
+test "each picture that isn't related as planned is reported, active or not" {
+  expect picture_spoilers([:unrelated, :rhyme, :onset], "00000")
+    == [Spoiler { word: 1, reason: :wrong_relation }, Spoiler { word: 3, reason: :wrong_relation }]
+}
+
+test "a distractor that passes the tolerance at any time is reported" {
+  expect picture_spoilers(sound_plan, "00000 00020 90000")
+    == [Spoiler { word: 3, reason: :active_distractor }]
+}
+
+test "a word that's recognized instead spoils the trial, unless it's a planned competitor" {
+  word = each(3, 4)
+  expect outcome_spoilers(:recognized(word, 0), "00000")
+    == [Spoiler { word, reason: :recognized_instead }]
+  expect outcome_spoilers(:recognized(each(0, 1, 2), 0), "00000").is_empty()
+}
+
+test "an unpictured word is blamed for an undecided trial if it was too close at the end" {
+  expect outcome_spoilers(:undecided, each("50004 50004", "50004 90000", "00009"))
+    == [Spoiler { word: 4, reason: :blocks_recognition }]
+}
+
+test "it isn't blamed if it was far enough behind, had faded or was too faint to compete" {
+  expect outcome_spoilers(:undecided, each("55003 55003", "55005 55000 55000", "10001")).is_empty()
+}
