@@ -67,7 +67,8 @@ fn output_of(activation: Level) -> Size { activation.units * activation.units / 
 
 // Excitation pulls a word toward 1, while decay and its rivals pull it toward 0.
 fn next_activation(activation: Level, excitation: Size, suppression: Size) -> Level {
-  claim if excitation == 0 { result <= activation }
+  // A word that the speech no longer supports keeps fading until it's at rest.
+  claim if excitation == 0 and suppression > 0 { result < activation or result == 0 }
   claim if suppression == 0 { result >= activation }
 
   Millionths.units((activation.units + excitation) * one / (one + excitation + suppression))

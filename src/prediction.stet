@@ -39,6 +39,19 @@ pub fn Prediction.relation_of(self, word: WordId) -> Relation {
 
 // Returns every other word that shares a beginning or a rhyme with the target.
 fn competitors_of(target: WordId, lexicon: Lexicon, onset_size: OnsetSize) -> List<Competitor> {
+  claim every found in result {
+    found.word < lexicon.words.size
+      and found.word != target
+      and found.relation is not :unrelated
+      and found.relation == lexicon.relation(target, found.word, onset_size)
+  }
+
+  claim every word in 0..lexicon.words.size {
+    if word != target and lexicon.relation(target, word, onset_size) is not :unrelated {
+      any found in result { found.word == word }
+    }
+  }
+
   var competitors = List<Competitor>()
   for word in 0..lexicon.words.size {
     relation = lexicon.relation(target, word, onset_size)

@@ -35,6 +35,11 @@ pub fn Pronunciation.read(text: Str, inventory: Inventory) -> Pronunciation {
 }
 
 fn first_vowel(is_vowel: [Bool], start: Size) -> Size? {
+  claim if result is some(found) { start <= found < is_vowel.size and is_vowel[found] }
+  claim every at in start..is_vowel.size {
+    if is_vowel[at] { result is some(found) and found <= at }
+  }
+
   for at in start..is_vowel.size {
     if is_vowel[at] { return at }
   }

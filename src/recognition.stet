@@ -58,6 +58,22 @@ pub fn recognize(frames: [List<Level>], criterion: Criterion) -> Recognition? {
 
   var leader: Size? = none, since = 0
   for step, frame in frames {
+    invariant 0 <= since <= step
+
+    // The leader has been ahead since `since`, and wasn't just before. With no leader, nobody is.
+    invariant if leader is some(column) {
+      (every earlier in since..step { is_ahead(frames[earlier], column, criterion.lead) })
+        and (since == 0 or not is_ahead(frames[since - 1], column, criterion.lead))
+    }
+
+    invariant every column: Size {
+      if step > 0 and is_ahead(frames[step - 1], column, criterion.lead) { leader == column }
+    }
+
+    invariant every column: Size, earlier: Size {
+      if earlier < step { not has_held(frames, column, earlier, criterion) }
+    }
+
     current = leader_of(frame, criterion.lead)
     if current != leader { (leader, since) = (current, step) }
     if leader is some(column) and step - since >= criterion.hold_steps {
