@@ -11,6 +11,7 @@ import ./network { Parameters, step_ms }
 import ./prediction { Prediction, Settings, predict }
 import ./pronunciation { OnsetSize }
 import ./recognition { Criterion, Lead }
+import ./report
 import ./sheet { Refusal }
 import ./sounds { Inventory }
 import ./summary
@@ -81,6 +82,7 @@ table Output  | file_name: Str {
   recognition | "recognition.csv"
   looks       | "looks.csv"
   spoilers    | "spoilers.csv"
+  report      | "report.html"
 }
 
 fn Output.contents(self, predictions: [Prediction], lexicon: Lexicon) -> Text {
@@ -90,6 +92,7 @@ fn Output.contents(self, predictions: [Prediction], lexicon: Lexicon) -> Text {
     :recognition => tables.recognition(predictions, lexicon)
     :looks => tables.looks(predictions, lexicon)
     :spoilers => tables.spoilers(predictions, lexicon)
+    :report => report.page(predictions, lexicon)
   }
 }
 
@@ -144,9 +147,9 @@ fn run(options: Options) {
   }
 
   for prediction in predictions {
-    for line in summary.describe(prediction, lexicon) {
-      Console.print(printf.replace_control_chars(line))
-    }
+    lines = [summary.headline(prediction, lexicon)]
+      + summary.warnings(prediction, lexicon).map(warning => "  {warning}")
+    for line in lines { Console.print(printf.replace_control_chars(line)) }
   }
 }
 

@@ -152,6 +152,27 @@ test "the demo's last three trials are spoiled, each in its own way" with scenar
   })
 }
 
+test "the report charts each trial, and says what spoils it" with scenarios {
+  with_demo(() => {
+    expect run_command("{usual} --rivals 1").exit_code == 0
+    page = result_file("report.html")
+    expect page.count("<section>") == 6 and page.count("<polyline") == 6 * (5 + 4)
+    expect page.contains("<h2>Trial 6, hart: undecided</h2><p class='spoiled'>spoiled by hard")
+
+    // The activations start at 0, and the shares of looks at a quarter.
+    expect page.count("points='40.0,250.0 ") == 6 * 5 and page.count("points='40.0,195.0 ") == 6 * 4
+  })
+}
+
+test "an odd name does no harm to a table, the report or the terminal" with scenarios {
+  with_demo(() => {
+    write_file("trials.csv", demo_trials.replace("\n1,", "\n\"<b>,\u{1b}\","))
+    expect not run_command(usual).stdout.contains("\u{1b}")
+    expect result_file("recognition.csv").contains("\n\"<b>,\u{1b}\",kabel,")
+    expect result_file("report.html").contains("Trial &lt;b&gt;,")
+  })
+}
+
 test "a setting that's out of range is refused" with scenarios {
   option = each(
     "--sound-ms 0",

@@ -1,4 +1,4 @@
-// What the command prints: a few plain lines about each trial.
+// A few plain lines about each trial, for the terminal and the report.
 import ./lexicon { Lexicon }
 import ./network { step_ms }
 import ./prediction { Prediction }
@@ -17,7 +17,7 @@ fn explain(spoiler: Spoiler, prediction: Prediction) -> Text {
   }
 }
 
-pub fn describe(prediction: Prediction, lexicon: Lexicon) -> List<Text> {
+pub fn headline(prediction: Prediction, lexicon: Lexicon) -> Text {
   trial = prediction.trial
   outcome: Text = match prediction.outcome {
     :recognized(word, step) if word == trial.target => "recognized at {step * step_ms} ms"
@@ -25,10 +25,11 @@ pub fn describe(prediction: Prediction, lexicon: Lexicon) -> List<Text> {
     :undecided => "undecided"
   }
 
-  var lines: List<Text> = ["Trial {trial.name}, {lexicon.spelling(trial.target)}: {outcome}"]
-  for spoiler in prediction.spoilers {
-    lines.push("  spoiled by {lexicon.spelling(spoiler.word)}: {explain(spoiler, prediction)}")
-  }
+  "Trial {trial.name}, {lexicon.spelling(trial.target)}: {outcome}"
+}
 
-  lines
+pub fn warnings(prediction: Prediction, lexicon: Lexicon) -> List<Text> {
+  prediction.spoilers.map(
+    spoiler => "spoiled by {lexicon.spelling(spoiler.word)}: {explain(spoiler, prediction)}"
+  )
 }
