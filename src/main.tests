@@ -173,6 +173,36 @@ test "an odd name does no harm to a table, the report or the terminal" with scen
   })
 }
 
+test "with the defaults, each demo word is recognized, except for the homophones" with scenarios {
+  words = demo_pronunciations.lines()[1..].map(line => Text(line.cut(',').0))
+  rows = List.filled_by(words.size, at => {
+    others = [1, 2, 3].map(later => "{words[(at + later) % words.size]},unrelated")
+    "{at},{words[at]},{others.join(",")}"
+  })
+
+  with_demo(() => {
+    write_file("trials.csv", "{trials_header}\n{rows.join("\n")}")
+    expect run_command(usual).exit_code == 0
+    missed = rows_of("recognition.csv").filter(row => row[4] != row[1])
+    expect missed.map(row => "{row[1]} {row[3]}") == ["hart undecided", "hard undecided"]
+  })
+}
+
+test "the ends of the settings' ranges all work" with scenarios {
+  rates = each(
+    "--excitation 0 --inhibition 0 --decay 0 --mismatch 0 --frequency-weight 0 --focus 0",
+    "--excitation 1 --inhibition 0 --decay 0 --mismatch 0 --frequency-weight 1 --focus 100",
+    "--excitation 1 --inhibition 1 --decay 1 --mismatch 100 --frequency-weight 1 --lead 1",
+  )
+  times = each(
+    "--sound-ms 10 --silence-ms 0 --look-delay-ms 0 --hold-ms 10000",
+    "--sound-ms 1000 --silence-ms 10000 --look-delay-ms 10000 --hold-ms 0",
+  )
+  with_demo(() => {
+    expect run_command("{lists} --trials one.csv --out results {rates} {times}").exit_code == 0
+  })
+}
+
 test "a setting that's out of range is refused" with scenarios {
   option = each(
     "--sound-ms 0",

@@ -1,0 +1,35 @@
+#!/bin/sh
+# Runs the built program, $PROGRAM, on a dictionary's worth of made-up words.
+set -eu
+features=$(dirname "$0")/../demo/features.csv
+
+# Word n spells n's digits as syllables, so that no two words sound the same.
+awk 'BEGIN {
+  split("p b t d k f v s z x h m n l r j", consonants, " ")
+  split("ɪ ɛ ɑ ɔ i u eː oː aː ɛi", vowels, " ")
+  print "word,sounds,frequency"
+  for (n = 1; n <= 100000; n++) {
+    sounds = ""
+    for (rest = n; rest > 0; rest = int(rest / 160))
+      sounds = sounds consonants[rest % 16 + 1] " " vowels[int(rest / 16) % 10 + 1] " "
+    print "w" n "," sounds "," int(100000 / n)
+  }
+}' > words.csv
+
+awk 'BEGIN {
+  print "trial,target,picture2,role2,picture3,role3,picture4,role4"
+  for (t = 1; t <= 40; t++) {
+    n = t * 2003
+    print t ",w" n ",w" (n + 160) ",onset,w" (n + 1) ",rhyme,w" (n + 7777) ",unrelated"
+  }
+}' > trials.csv
+
+"$PROGRAM" --features "$features" --pronunciations words.csv --frequencies words.csv \
+  --trials trials.csv --out results > summary
+
+test "$(grep -c '^Trial' summary)" = 40
+test "$(grep -c 'mistaken' summary)" = 0
+
+# At every moment of every trial, the shares add up to exactly 1.
+awk -F, 'NR > 1 { sub(/\./, "", $5); total[$1 " " $4] += $5 }
+  END { for (moment in total) if (total[moment] != 10000) exit 1; exit NR < 20000 }' results/looks.csv
