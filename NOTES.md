@@ -22,3 +22,24 @@ SPEC.md is a short brief. These are the choices that its owner is most likely to
 6. The listener doesn't know a sound before it arrives, and the order of my word list changes no
    word's activation.
 7. My input files are never overwritten, and input that's refused changes no earlier results.
+
+## Other rules
+- A word has one pronunciation. To try a variant, list it under another name, and it then competes.
+- Homophones are separate words that compete, so their trials usually stay undecided.
+- Every word in the pronunciation list needs a frequency, which may be 0. Words that only have a
+  frequency are ignored. A word, sound or trial that's listed twice is refused.
+- Words, symbols and features are case-sensitive, and column names and roles aren't. Spaces around a
+  cell, and how Unicode stores an accent, make no difference.
+- Two symbols may have the same features. They then excite words alike, but still count as different
+  sounds for overlap, onsets and rhymes.
+- Being a vowel counts as a feature. A feature that's empty for both sounds isn't compared.
+- A word with no vowel rhymes with nothing.
+- A trial's four pictures have to differ. It may have any mix of roles.
+- The first recognition stands, even if it's the wrong word, and the curves go on to the trial's end.
+  A planned competitor that wins or blocks the target doesn't count as spoiling the trial.
+- Times are multiples of 10 ms. A sound lasts at most 1 s, and the other times are at most 10 s, since
+  a trial keeps all of its steps in memory.
+- Shares of looks have four decimal places. To add up to 1, equally active pictures may differ by 0.0001.
+- Only the first fault in the input is reported.
+- A run replaces the result files in its folder, each one whole. If it's stopped or the disk fails
+  while it writes, some may still be from the run before.
