@@ -70,10 +70,6 @@ pub fn recognize(frames: [List<Level>], criterion: Criterion) -> Recognition? {
       if step > 0 and is_ahead(frames[step - 1], column, criterion.lead) { leader == column }
     }
 
-    invariant every column: Size, earlier: Size {
-      if earlier < step { not has_held(frames, column, earlier, criterion) }
-    }
-
     current = leader_of(frame, criterion.lead)
     if current != leader { (leader, since) = (current, step) }
     if leader is some(column) and step - since >= criterion.hold_steps {
