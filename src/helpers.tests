@@ -1,4 +1,5 @@
 // The demo's files, which most tests use as their input.
+import ./fit { Level, Millionths }
 import ./lexicon { Lexicon, WordId, read_frequencies }
 import ./sounds { Inventory }
 
@@ -23,6 +24,11 @@ pub fn lexicon_of(rows: [Text]) -> Lexicon {
 
 pub fn id_of(lexicon: Lexicon, spelling: Str) -> WordId {
   lexicon.find(spelling) else panic("the test names a word that's in its lexicon")
+}
+
+// Each frame is written as one digit for each column, in tenths, as in "00 12 13".
+pub fn frames_of(text: Str) -> List<List<Level>> {
+  text.words().map(frame => frame.bytes.map(digit => Millionths.units(Int(digit - '0') * 100_000)))
 }
 
 pub const trials_header = "trial,target,picture2,role2,picture3,role3,picture4,role4"

@@ -17,9 +17,41 @@ pub data Parameters {
 
 // The activations at each step, starting at rest before the first sound. A frame has one for each
 // of `contenders`. The other words are never excited, and stay at 0.
-pub data Race { contenders: List<WordId>, frames: List<List<Level>> }
+pub type Race { pub readonly contenders: List<WordId>, pub readonly frames: List<List<Level>> }
+  claim has_one_column_each(@contenders, @frames)
+
+pub spec fn has_one_column_each(words: [WordId], frames: [List<Level>]) -> Bool {
+  (every frame in frames { frame.size == words.size }) and every column in 0..words.size {
+    every earlier in 0..column { words[earlier] != words[column] }
+  }
+}
+
+pub fn Race.new(take contenders: List<WordId>, take frames: List<List<Level>>) -> Race {
+  proved require has_one_column_each(contenders, frames)
+
+  Race { contenders, frames }
+}
+
+// Any word's activation at a step, in millionths. The rules about words are stated with this.
+pub spec fn Race.activation(self, word: WordId, step: Int) -> Int {
+  claim 0 <= result <= one
+  claim every column, contender in @contenders {
+    if contender == word and 0 <= step < @frames.size { result == @frames[step][column].units }
+  }
+
+  frame = @frames.get(step) else return 0
+  column = @contenders.find(word) else return 0
+  frame[column].units
+}
+
+pub spec fn Race.is_curve_of(self, word: WordId, curve: [Level]) -> Bool {
+  curve.size == @frames.size
+    and every step in 0..curve.size { curve[step].units == @activation(word, step) }
+}
 
 pub fn Race.curve(self, word: WordId) -> List<Level> {
+  claim @is_curve_of(word, result)
+
   column = @contenders.find(word) else return List.filled(@frames.size, 0)
   @frames.map(frame => frame[column])
 }
@@ -100,6 +132,12 @@ fn next_frame(
 
 // Plays a word's sounds to the network, and then silence.
 pub fn listen(heard: [SoundId], lexicon: Lexicon, parameters: Parameters) -> Race {
+  claim every word in result.contenders { word < lexicon.words.size }
+
+  // The race starts at rest, and isn't cut short.
+  claim result.frames.size == 1 + heard.size * parameters.sound_steps + parameters.silent_steps
+  claim every word: WordId { result.activation(word, 0) == 0 }
+
   speech = Speech(heard, lexicon.inventory)
   top_frequency = lexicon.words.map(word => F64(word.frequency)).max() else 0.0
 
@@ -118,5 +156,5 @@ pub fn listen(heard: [SoundId], lexicon: Lexicon, parameters: Parameters) -> Rac
     )
   }
 
-  Race { contenders, frames }
+  Race(contenders, frames)
 }

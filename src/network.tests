@@ -1,4 +1,4 @@
-import ./helpers { demo_lexicon, id_of, lexicon_of }
+import ./helpers { demo_lexicon, frames_of, id_of, lexicon_of }
 
 const usual = Parameters {
   sound_steps: 8,
@@ -13,6 +13,12 @@ const usual = Parameters {
 fn curve_of(word: Str, heard: Str, lexicon: Lexicon) -> List<Level> {
   sounds = lexicon.words[id_of(lexicon, heard)].pronunciation.sounds
   listen(sounds, lexicon, usual).curve(id_of(lexicon, word))
+}
+
+test "a word's curve is its own column, or rest if it has none" {
+  race = Race([7, 0], frames_of("00 12 34"))
+  expect race.curve(7) == [0, 0.1, 0.3] and race.curve(0) == [0, 0.2, 0.4]
+  expect race.curve(1) == [0, 0, 0]
 }
 
 test "an onset competitor rises early and falls, and a rhyme rises late" {

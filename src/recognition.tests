@@ -1,10 +1,7 @@
-// Each frame is written as one digit for each word, in tenths. The lead is 0.2.
-fn decide(frames: Str, hold_steps: Size) -> Recognition? {
-  levels: List<List<Level>> = frames.words().map(frame => {
-    frame.bytes.map(digit => Millionths.units(Int(digit - '0') * 100_000))
-  })
+import ./helpers { frames_of }
 
-  recognize(levels, Criterion { lead: 0.2, hold_steps })
+fn decide(frames: Str, hold_steps: Size) -> Recognition? {
+  recognize(frames_of(frames), Criterion { lead: 0.2, hold_steps })
 }
 
 test "a lead that's exactly enough counts, once it has lasted exactly long enough" {

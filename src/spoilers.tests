@@ -1,5 +1,4 @@
-import ./fit { Millionths }
-import ./helpers { lexicon_of }
+import ./helpers { frames_of, lexicon_of }
 import ./trials { Picture }
 
 const words: List<Text> = [
@@ -19,14 +18,7 @@ fn trial_with(roles: [Relation]) -> Trial {
 const sound_plan: List<Relation> = [:onset, :rhyme, :unrelated]
 
 // Each frame is written as one digit for each of `words`, in tenths.
-fn race_of(frames: Str) -> Race {
-  Race {
-    contenders: [0, 1, 2, 3, 4],
-    frames: frames.words().map(frame => {
-      frame.bytes.map(digit => Millionths.units(Int(digit - '0') * 100_000))
-    }),
-  }
-}
+fn race_of(frames: Str) -> Race { Race([0, 1, 2, 3, 4], frames_of(frames)) }
 
 fn picture_spoilers(roles: [Relation], frames: Str) -> List<Spoiler> {
   spoiling_pictures(trial_with(roles), race_of(frames), lexicon_of(words), 2, 0.1)
