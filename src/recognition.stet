@@ -1,4 +1,6 @@
 // Decides whether a word was recognized, and when.
+part proofs/recognition
+
 import ./fit { Level, Millionths }
 import ./lexicon { WordId }
 import ./network { Race }
@@ -82,7 +84,41 @@ pub fn recognize(frames: [List<Level>], criterion: Criterion) -> Recognition? {
 
 pub type Outcome = recognized(word: WordId, step: Size) | undecided
 
+// The word is ahead of every other word by the lead, whether or not that one is in the race.
+pub spec fn word_is_ahead(race: Race, word: WordId, step: Int, lead: Lead) -> Bool {
+  race.activation(word, step) >= lead.units and every other: WordId {
+    other == word or race.activation(word, step) - race.activation(other, step) >= lead.units
+  }
+}
+
+pub spec fn word_has_held(race: Race, word: WordId, step: Int, criterion: Criterion) -> Bool {
+  criterion.hold_steps <= step < race.frames.size
+    and every earlier in step - criterion.hold_steps..step + 1 {
+      word_is_ahead(race, word, earlier, criterion.lead)
+    }
+}
+
+// The word that's named has held its lead, and no word did so sooner. If none is named, none did.
+pub spec fn is_right_outcome(outcome: Outcome, race: Race, criterion: Criterion) -> Bool {
+  match outcome {
+    :recognized(word, step) => word_has_held(race, word, step, criterion)
+      and every other: WordId, earlier: Size {
+        if earlier < step { not word_has_held(race, other, earlier, criterion) }
+      }
+    :undecided => every word: WordId, step: Size { not word_has_held(race, word, step, criterion) }
+  }
+}
+
 pub fn outcome_of(race: Race, criterion: Criterion) -> Outcome {
+  claim is_right_outcome(result, race, criterion)
+
+  // The word that's named was excited by the speech, and no other is as active at that moment.
+  claim if result is :recognized(word, step) {
+    race.contenders.has(word) and every other: WordId {
+      other == word or race.activation(other, step) < race.activation(word, step)
+    }
+  }
+
   found = recognize(race.frames, criterion) else return :undecided
   :recognized(race.contenders[found.column], found.step)
 }

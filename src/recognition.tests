@@ -26,3 +26,13 @@ test "the lead is over every other word, and over rest" {
 test "the first recognition stands" {
   expect decide("50 50 09 09 09", 1) == Recognition { column: 0, step: 1 }
 }
+
+test "the outcome names the word, and not its column" {
+  criterion = Criterion { lead: 0.2, hold_steps: 1 }
+  expect outcome_of(Race([1, 7, 0], frames_of("000 152 163")), criterion) == :recognized(7, 2)
+  expect outcome_of(Race([1, 7, 0], frames_of("000 152 165")), criterion) == :undecided
+}
+
+test "a race that no word entered is undecided" {
+  expect outcome_of(Race([], [[], []]), Criterion { lead: 0.2, hold_steps: 0 }) == :undecided
+}
