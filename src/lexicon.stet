@@ -1,5 +1,5 @@
 // The words that the listener knows, from the pronunciation list and the frequency list.
-import ./pronunciation { Malformed, OnsetSize, Pronunciation, Relation }
+import ./pronunciation { Malformed, OnsetSize, Pronunciation, Relation, begin_alike, end_alike }
 import ./sheet { Sheet }
 import ./sounds { Inventory, UnknownSound }
 
@@ -75,6 +75,24 @@ pub fn Lexicon.find(self, spelling: Str) -> WordId? { @by_spelling.get(spelling)
 
 pub fn Lexicon.spelling(self, word: WordId) -> Str { @words[word].spelling }
 
+// Both words are in the lexicon, and their sounds give them this relation.
+pub spec fn Lexicon.relates(
+  self,
+  a: WordId,
+  b: WordId,
+  relation: Relation,
+  onset_size: OnsetSize,
+) -> Bool {
+  if a >= @words.size or b >= @words.size { return false }
+  (first, second) = (@words[a].pronunciation, @words[b].pronunciation)
+  if first.sounds == second.sounds { return relation is :homophone }
+  relation is not :homophone
+    and (relation is :onset | :onset_and_rhyme) == begin_alike(first, second, onset_size)
+    and (relation is :rhyme | :onset_and_rhyme) == end_alike(first, second)
+}
+
 pub fn Lexicon.relation(self, a: WordId, b: WordId, onset_size: OnsetSize) -> Relation {
+  claim every relation: Relation { @relates(a, b, relation, onset_size) == (relation == result) }
+
   @words[a].pronunciation.relation(@words[b].pronunciation, onset_size)
 }

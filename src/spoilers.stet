@@ -24,6 +24,32 @@ fn picture_fault(planned: Relation, actual: Relation, curve: [Level], tolerance:
   none
 }
 
+// The spoiler's word is one of the trial's pictures, and its reason is true of that picture.
+pub spec fn Spoiler.is_faulty_picture(
+  self,
+  trial: Trial,
+  race: Race,
+  lexicon: Lexicon,
+  onset_size: OnsetSize,
+  tolerance: Level,
+) -> Bool {
+  any picture in trial.others {
+    picture.word == @word and match @reason {
+      :wrong_relation => not lexicon.relates(trial.target, @word, picture.planned, onset_size)
+      :active_distractor => picture.planned is :unrelated
+        and lexicon.relates(trial.target, @word, :unrelated, onset_size)
+        and any step in 0..race.frames.size { race.activation(@word, step) > tolerance.units }
+      :recognized_instead | :blocks_recognition => false
+    }
+  }
+}
+
+pub spec fn has_no_repeats(spoilers: [Spoiler]) -> Bool {
+  every at in 0..spoilers.size {
+    every earlier in 0..at { spoilers[earlier] != spoilers[at] }
+  }
+}
+
 pub fn spoiling_pictures(
   trial: Trial,
   race: Race,
@@ -31,6 +57,12 @@ pub fn spoiling_pictures(
   onset_size: OnsetSize,
   tolerance: Level,
 ) -> List<Spoiler> {
+  claim every spoiler: Spoiler {
+    result.has(spoiler) == spoiler.is_faulty_picture(trial, race, lexicon, onset_size, tolerance)
+  }
+
+  claim has_no_repeats(result)
+
   // A trial is passed exactly when its pictures are all as planned, and its distractors stay quiet.
   claim result.is_empty() == every picture in trial.others {
     lexicon.relation(trial.target, picture.word, onset_size) == picture.planned

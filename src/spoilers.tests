@@ -43,6 +43,13 @@ test "a distractor that passes the tolerance at any time is reported" {
     == [Spoiler { word: 3, reason: :active_distractor }]
 }
 
+test "two faulty pictures are each reported once, with their own reason" {
+  expect picture_spoilers([:onset, :unrelated, :unrelated], "00000 99990") == [
+    Spoiler { word: 2, reason: :wrong_relation },
+    Spoiler { word: 3, reason: :active_distractor },
+  ]
+}
+
 test "a word that's recognized instead spoils the trial, unless it's a planned competitor" {
   word = each(3, 4)
   expect outcome_spoilers(:recognized(word, 0), "00000")

@@ -6,7 +6,18 @@ import ./sheet { Row, Sheet }
 // A picture other than the target's, and how the researcher means it to be related to the target.
 pub data Picture { word: WordId, planned: Relation }
 
-pub data Trial { name: Text, target: WordId, others: List<Picture> } where others.size == 3
+pub data Trial { name: Text, target: WordId, others: List<Picture> }
+  where others.size == 3, all_differ(target, others)
+
+fn all_differ(target: WordId, others: [Picture]) -> Bool {
+  every at, picture in others {
+    picture.word != target and every earlier in 0..at { others[earlier].word != picture.word }
+  }
+}
+
+pub spec fn Trial.shows(self, word: WordId) -> Bool {
+  word == @target or any picture in @others { picture.word == word }
+}
 
 // Returns the four pictured words, with the target first.
 pub fn Trial.pictured(self) -> List<WordId> { [@target] + @others.map(picture => picture.word) }
@@ -55,9 +66,8 @@ pub fn read_trials(text: Str, lexicon: Lexicon) -> List<Trial> {
       Picture { word: word_in(row, picture, lexicon), planned: role_in(row, role) }
     })
 
-    trial = Trial { name, target, others }
-    if Set.of(trial.pictured()).size != 4 { fail row.refusal("the four pictures have to differ") }
-    trials.push(trial)
+    if not all_differ(target, others) { fail row.refusal("the four pictures have to differ") }
+    trials.push(Trial { name, target, others })
   }
 
   trials

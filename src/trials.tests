@@ -26,3 +26,14 @@ test "a faulty trial is refused with its line" {
     ..,
   }
 }
+
+test "no two of the four pictures may be the same" {
+  later = each(1..4)
+  var words: List<Text> = ["kabel", "kamer", "sabel", "vis"]
+  words[later] = words[each(0..later)]
+  row = "a,{words[0]},{words[1]},onset,{words[2]},rhyme,{words[3]},unrelated"
+  expect read_trials("{trials_header}\n{row}", demo_lexicon()) fails Refusal {
+    line: some(2),
+    message: "the four pictures have to differ",
+  }
+}
