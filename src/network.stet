@@ -21,9 +21,7 @@ pub type Race { pub readonly contenders: List<WordId>, pub readonly frames: List
   claim has_one_column_each(@contenders, @frames)
 
 pub spec fn has_one_column_each(words: [WordId], frames: [List<Level>]) -> Bool {
-  (every frame in frames { frame.size == words.size }) and every column in 0..words.size {
-    every earlier in 0..column { words[earlier] != words[column] }
-  }
+  words.all_distinct(word => word) and every frame in frames { frame.size == words.size }
 }
 
 pub fn Race.new(take contenders: List<WordId>, take frames: List<List<Level>>) -> Race {

@@ -44,12 +44,6 @@ pub spec fn Spoiler.is_faulty_picture(
   }
 }
 
-pub spec fn has_no_repeats(spoilers: [Spoiler]) -> Bool {
-  every at in 0..spoilers.size {
-    every earlier in 0..at { spoilers[earlier] != spoilers[at] }
-  }
-}
-
 pub fn spoiling_pictures(
   trial: Trial,
   race: Race,
@@ -61,7 +55,7 @@ pub fn spoiling_pictures(
     result.has(spoiler) == spoiler.is_faulty_picture(trial, race, lexicon, onset_size, tolerance)
   }
 
-  claim has_no_repeats(result)
+  claim result.all_distinct(spoiler => spoiler.word)
 
   // A trial is passed exactly when its pictures are all as planned, and its distractors stay quiet.
   claim result.is_empty() == every picture in trial.others {
@@ -82,9 +76,28 @@ pub fn spoiling_pictures(
   spoilers
 }
 
-// Returns the words with no picture that deny the target its lead during its last chance to hold
-// it.
+// The word has no picture, and denies the target its lead during its last chance to hold it.
+pub spec fn blocks(
+  word: WordId,
+  trial: Trial,
+  race: Race,
+  criterion: Criterion,
+  tolerance: Level,
+) -> Bool {
+  end = race.frames.size
+  not trial.shows(word) and any step in max(end - 1 - criterion.hold_steps, 0)..end {
+    race.activation(word, step) > tolerance.units
+      and race.activation(trial.target, step) - race.activation(word, step) < criterion.lead.units
+  }
+}
+
 fn blockers(trial: Trial, race: Race, criterion: Criterion, tolerance: Level) -> List<WordId> {
+  claim every word: WordId {
+    result.has(word) == blocks(word, trial, race, criterion, tolerance)
+  }
+
+  claim result.all_distinct(word => word)
+
   pictured = trial.pictured()
   curve = race.curve(trial.target)
   target = curve.last_items(criterion.hold_steps + 1)
@@ -92,6 +105,13 @@ fn blockers(trial: Trial, race: Race, criterion: Criterion, tolerance: Level) ->
 
   var words = List<WordId>()
   for column, word in race.contenders {
+    invariant words.all_distinct(found => found)
+    invariant every other: WordId {
+      words.has(other)
+        == (race.contenders[..column].has(other)
+          and blocks(other, trial, race, criterion, tolerance))
+    }
+
     if pictured.has(word) { continue }
     for step, frame in frames {
       if frame[column] > tolerance and target[step] - frame[column] < criterion.lead {
@@ -104,6 +124,26 @@ fn blockers(trial: Trial, race: Race, criterion: Criterion, tolerance: Level) ->
   words
 }
 
+// The spoiler's word changed the outcome, in the way that its reason says.
+pub spec fn Spoiler.changed_outcome(
+  self,
+  trial: Trial,
+  race: Race,
+  outcome: Outcome,
+  criterion: Criterion,
+  tolerance: Level,
+) -> Bool {
+  match @reason {
+    :recognized_instead => outcome is :recognized(winner, _)
+      and winner == @word
+      and @word != trial.target
+      and every picture in trial.others { picture.word != @word or picture.planned is :unrelated }
+    :blocks_recognition =>
+      outcome is :undecided and blocks(@word, trial, race, criterion, tolerance)
+    :wrong_relation | :active_distractor => false
+  }
+}
+
 // Nearly every word has competitors with no picture, so one only counts if it changes the outcome.
 pub fn spoilers_of_outcome(
   trial: Trial,
@@ -112,6 +152,15 @@ pub fn spoilers_of_outcome(
   criterion: Criterion,
   tolerance: Level,
 ) -> List<Spoiler> {
+  claim every spoiler: Spoiler {
+    result.has(spoiler) == spoiler.changed_outcome(trial, race, outcome, criterion, tolerance)
+  }
+
+  claim result.all_distinct(spoiler => spoiler.word)
+
+  // Neither the target nor a planned competitor is blamed for doing what it's there for.
+  claim every spoiler in result { not trial.intends(spoiler.word) }
+
   match outcome {
     :recognized(word, _) if trial.intends(word) => []
     :recognized(word, _) => [Spoiler { word, reason: :recognized_instead }]

@@ -62,6 +62,15 @@ test "an unpictured word is blamed for an undecided trial if it was too close at
     == [Spoiler { word: 4, reason: :blocks_recognition }]
 }
 
+test "each blocker is blamed, even if the hold outlasts the trial and the target was never excited" {
+  race = Race([6, 1, 5, 4], frames_of("3000 0909"))
+  criterion = Criterion { lead: 0.2, hold_steps: 50 }
+  expect spoilers_of_outcome(trial_with(sound_plan), race, :undecided, criterion, 0.1) == [
+    Spoiler { word: 6, reason: :blocks_recognition },
+    Spoiler { word: 4, reason: :blocks_recognition },
+  ]
+}
+
 test "it isn't blamed if it was far enough behind, had faded or was too faint to compete" {
   expect outcome_spoilers(:undecided, each("55003 55003", "55005 55000 55000", "10001")).is_empty()
 }
