@@ -1,4 +1,6 @@
 // Turns the pictured words' activations into predicted shares of looks.
+part proofs/looks
+
 import ./fit { Level }
 
 pub type Share = Decimal(4)
@@ -7,28 +9,129 @@ pub type Focus = Decimal(2) where 0 <= it <= 100
 // The eyes follow the activations `delay_steps` later, since an eye movement takes time to plan.
 pub data Gaze { focus: Focus, delay_steps: Size }
 
-// This is the weight of the most active picture. It's large enough that rounding never makes two
-// different activations weigh the same while their shares are above 0.
+const all_looks = 10_000  // The share 1, in units.
+
+// This is the weight of the most active picture. It's so large that rounding the others' weights
+// makes no difference that a share could show.
 const top_weight = 1e15
 
-// Luce's choice rule: a picture's share is in proportion to exp(focus * activation).
-pub fn shares_of(activations: [Level], focus: Focus) -> List<Share> {
-  claim result.size == activations.size
+// Luce's choice rule weighs a picture by exp(focus * activation). Here that's scaled so that the
+// most active picture weighs 10^15, and rounded.
+pub spec fn luce_weights(activations: [Level], focus: Focus) -> [Int] {
+  top = activations.max() else return []
+  activations.map(activation => {
+    (1e15 * (F64(focus) * F64(activation - top)).exp()).round().to_int() else 0
+  })
+}
+
+// Each share is less than 0.0001 from its weight's part of the whole.
+pub spec fn are_in_proportion(shares: [Share], weights: [Int]) -> Bool {
+  shares.size == weights.size and every at in 0..shares.size {
+    -weights.sum() < 10_000 * weights[at] - shares[at].units * weights.sum() < weights.sum()
+  }
+}
+
+// A more active picture never has a smaller share.
+pub spec fn are_in_order(shares: [Share], activations: [Level]) -> Bool {
+  shares.size == activations.size and every a in 0..shares.size {
+    every b in 0..shares.size {
+      if activations[a] > activations[b] { shares[a] >= shares[b] }
+    }
+  }
+}
+
+pub spec fn are_shares_for(shares: [Share], activations: [Level], focus: Focus) -> Bool {
+  shares.sum(share => share.units) == 10_000
+    and (every share in shares { share.units >= 0 })
+    and are_in_proportion(shares, luce_weights(activations, focus))
+    and are_in_order(shares, activations)
+}
+
+// Returns the picture that rounding has cost the most. A tie goes to the more active one, and then
+// to the earlier.
+fn most_owed(owed: [i128], activations: [Level]) -> Size {
+  require owed.size == activations.size, owed.size > 0
+
+  claim result < owed.size
+  claim every at in 0..owed.size {
+    owed[at] < owed[result] or (owed[at] == owed[result] and activations[at] <= activations[result])
+  }
+
+  var best = 0
+  for at in 1..owed.size {
+    if (owed[at], activations[at]) > (owed[best], activations[best]) { best = at }
+  }
+
+  best
+}
+
+// This is the largest remainder method. `Decimal.split_by_weights` won't do, since it gives a tie
+// to the earlier picture, which may be the less active one.
+fn apportion(weights: [Size], activations: [Level]) -> List<Share> {
+  require weights.size == activations.size, weights.sum() > 0
+
+  // The prover can't show that exp is increasing, so the weights' order is checked at run time.
+  require every a in 0..weights.size {
+    every b in 0..weights.size {
+      if activations[a] > activations[b] { weights[a] >= weights[b] }
+    }
+  }
+
   claim result.sum(share => share.units) == 10_000
   claim every share in result { share.units >= 0 }
+  claim are_in_proportion(result, weights)
+  claim are_in_order(result, activations)
+
+  whole = i128(weights.sum())
+  var shares = weights.map(weight => Share.units(Int(i128(weight) * all_looks / whole)))
+  var owed = weights.map(weight => i128(weight) * all_looks % whole)
+  proof owed_adds_up(owed, weights, shares, whole)
+  while shares.sum(share => share.units) < all_looks {
+    invariant shares.size == weights.size and owed.size == weights.size
+    invariant shares.sum(share => share.units) <= all_looks
+    invariant every at in 0..weights.size {
+      owed[at] == all_looks * weights[at] - shares[at].units * whole
+        and -whole < owed[at] < whole
+        and shares[at].units >= 0
+    }
+
+    invariant are_in_order(shares, activations)
+
+    proof owed_adds_up(owed, weights, shares, whole)
+    next = most_owed(owed, activations)
+    prove owed.sum() > 0
+    prove owed[next] > 0
+    shares[next] += 0.0001
+    owed[next] -= whole
+  }
+
+  shares
+}
+
+pub fn shares_of(activations: [Level], focus: Focus) -> List<Share> {
+  claim are_shares_for(result, activations, focus)
 
   top = activations.max() else panic("a trial has pictures")
-  weights = activations.map(activation => {
+  weights: List<Size> = activations.map(activation => {
     relative = (F64(focus) * F64(activation - top)).exp()
     (top_weight * relative).round().to_int() else panic("no weight is above the top one")
   })
 
-  Share(1).split_by_weights(weights) else panic("the most active picture has a weight")
+  apportion(weights, activations)
 }
 
 // Takes each picture's curve, and returns the pictures' shares at each step. That goes on past the
 // curves' end by the delay, so that the looks show all of them.
 pub fn looks_over_time(curves: [List<Level>], gaze: Gaze) -> List<List<Share>> {
+  claim result.size == curves[0].size + gaze.delay_steps
+  claim every step, shares in result {
+    are_shares_for(
+      shares,
+      curves.map(curve => curve.get(max(step - gaze.delay_steps, 0)) else 0),
+      gaze.focus,
+    )
+  }
+
   List.filled_by(curves[0].size + gaze.delay_steps, step => {
     // Until the delay has passed, the eyes still reflect the network at rest.
     shares_of(curves.map(curve => curve[max(step - gaze.delay_steps, 0)]), gaze.focus)

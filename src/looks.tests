@@ -8,6 +8,18 @@ test "shares follow Luce's choice rule" {
   expect shares_of([0, 1, 0, 0], 100) == [0, 1, 0, 0]
 }
 
+test "that holds for any activations, to the last place" (activations: [Level; 4], focus: Focus) {
+  strengths = activations.map(activation => (F64(focus) * F64(activation)).exp())
+  for at, share in shares_of(activations, focus) {
+    expect (F64(share) - strengths[at] / strengths.sum()).abs() < 0.0001
+  }
+}
+
+test "of pictures that weigh the same, the more active and then the earlier is rounded up" {
+  expect apportion([1, 1, 1], [0, 0.1, 0]) == [0.3333, 0.3334, 0.3333]
+  expect apportion([1, 1, 1], [0, 0, 0]) == [0.3334, 0.3333, 0.3333]
+}
+
 test "a more active picture never gets fewer looks" (activations: [Level; 4], focus: Focus) {
   shares = shares_of(activations, focus)
   expect shares.sum(share => share) == 1
