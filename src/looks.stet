@@ -120,17 +120,23 @@ pub fn shares_of(activations: [Level], focus: Focus) -> List<Share> {
   apportion(weights, activations)
 }
 
+// At each step, the shares are those for the activations of `delay_steps` earlier.
+pub spec fn are_looks_for(looks: [List<Share>], curves: [List<Level>], gaze: Gaze) -> Bool {
+  curves.size > 0
+    and looks.size == curves[0].size + gaze.delay_steps
+    and every step, shares in looks {
+      are_shares_for(
+        shares,
+        curves.map(curve => curve.get(max(step - gaze.delay_steps, 0)) else 0),
+        gaze.focus,
+      )
+    }
+}
+
 // Takes each picture's curve, and returns the pictures' shares at each step. That goes on past the
 // curves' end by the delay, so that the looks show all of them.
 pub fn looks_over_time(curves: [List<Level>], gaze: Gaze) -> List<List<Share>> {
-  claim result.size == curves[0].size + gaze.delay_steps
-  claim every step, shares in result {
-    are_shares_for(
-      shares,
-      curves.map(curve => curve.get(max(step - gaze.delay_steps, 0)) else 0),
-      gaze.focus,
-    )
-  }
+  claim are_looks_for(result, curves, gaze)
 
   List.filled_by(curves[0].size + gaze.delay_steps, step => {
     // Until the delay has passed, the eyes still reflect the network at rest.

@@ -1,10 +1,10 @@
 // Works out all that's reported about one trial.
 import ./fit { Level }
 import ./lexicon { Lexicon, WordId }
-import ./looks { Gaze, Share, looks_over_time }
+import ./looks { Gaze, Share, are_looks_for, looks_over_time }
 import ./network { Parameters, Race, listen }
 import ./pronunciation { OnsetSize, Relation }
-import ./recognition { Criterion, Outcome, outcome_of }
+import ./recognition { Criterion, Outcome, is_right_outcome, outcome_of }
 import ./spoilers { Spoiler, spoilers_of_outcome, spoiling_pictures }
 import ./trials { Trial }
 
@@ -43,11 +43,11 @@ fn competitors_of(target: WordId, lexicon: Lexicon, onset_size: OnsetSize) -> Li
     found.word < lexicon.words.size
       and found.word != target
       and found.relation is not :unrelated
-      and found.relation == lexicon.relation(target, found.word, onset_size)
+      and lexicon.relates(target, found.word, found.relation, onset_size)
   }
 
   claim every word in 0..lexicon.words.size {
-    if word != target and lexicon.relation(target, word, onset_size) is not :unrelated {
+    if word != target and not lexicon.relates(target, word, :unrelated, onset_size) {
       any found in result { found.word == word }
     }
   }
@@ -77,6 +77,51 @@ fn strongest_rivals(race: Race, trial: Trial, lexicon: Lexicon, count: Size) -> 
 }
 
 pub fn predict(trial: Trial, lexicon: Lexicon, settings: Settings) -> Prediction {
+  spec played = listen(lexicon.words[trial.target].pronunciation.sounds, lexicon, settings.network)
+
+  claim result.trial == trial
+  claim is_right_outcome(result.outcome, played, settings.criterion)
+  claim result.pictured.map(curve => curve.word)
+    == [trial.target] + trial.others.map(picture => picture.word)
+  claim every curve in result.pictured + result.rivals {
+    played.is_curve_of(curve.word, curve.activations)
+  }
+
+  // The curves never contradict the outcome: the word that's named has the highest at that moment.
+  claim if result.outcome is :recognized(word, step) {
+    word < lexicon.words.size and every curve in result.pictured + result.rivals {
+      curve.word == word or curve.activations[step].units < played.activation(word, step)
+    }
+  }
+
+  claim every word in 0..lexicon.words.size {
+    word == trial.target
+      or lexicon.relates(trial.target, word, result.relation_of(word), settings.onset_size)
+  }
+
+  claim every spoiler: Spoiler {
+    result.spoilers.has(spoiler)
+      == (spoiler.is_faulty_picture(trial, played, lexicon, settings.onset_size, settings.tolerance)
+        or spoiler.changed_outcome(
+          trial, played, result.outcome, settings.criterion, settings.tolerance,
+        ))
+  }
+
+  // A clean trial's results never show a picture competing in a way that wasn't planned.
+  claim if result.spoilers.is_empty() {
+    every at, picture in trial.others {
+      result.relation_of(picture.word) == picture.planned
+        and if picture.planned is :unrelated {
+          not (result.outcome is :recognized(word, _) and word == picture.word)
+            and every activation in result.pictured[at + 1].activations {
+              activation <= settings.tolerance
+            }
+        }
+    }
+  }
+
+  claim are_looks_for(result.looks, result.pictured.map(curve => curve.activations), settings.gaze)
+
   heard = lexicon.words[trial.target].pronunciation.sounds
   race = listen(heard, lexicon, settings.network)
   outcome = outcome_of(race, settings.criterion)

@@ -59,9 +59,9 @@ pub fn spoiling_pictures(
 
   // A trial is passed exactly when its pictures are all as planned, and its distractors stay quiet.
   claim result.is_empty() == every picture in trial.others {
-    lexicon.relation(trial.target, picture.word, onset_size) == picture.planned
+    lexicon.relates(trial.target, picture.word, picture.planned, onset_size)
       and if picture.planned is :unrelated {
-        every activation in race.curve(picture.word) { activation <= tolerance }
+        every step in 0..race.frames.size { race.activation(picture.word, step) <= tolerance.units }
       }
   }
 
