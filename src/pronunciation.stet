@@ -11,12 +11,81 @@ pub table Malformed | message: Str {
   stress_on_nothing | "no vowel follows its stress mark"
 }
 
-// Reads symbols that are separated by spaces, such as "k oː ˈn ɛi n". A stress mark may stand alone
-// or be joined to the next symbol.
-pub fn Pronunciation.read(text: Str, inventory: Inventory) -> Pronunciation {
+// A token is what stands between two spaces.
+pub spec fn is_marked(token: [u8]) -> Bool { token.starts_with("ˈ") or token.starts_with("'") }
+
+pub spec fn without_mark(token: [u8]) -> [u8] {
+  token.strip_prefix("ˈ") else token.strip_prefix("'") else token
+}
+
+pub spec fn symbols_in(tokens: [[u8]]) -> [[u8]] {
+  tokens.map(token => without_mark(token)).filter(symbol => not symbol.is_empty())
+}
+
+// How many symbols come before the stress mark, or 0 if there's no mark.
+pub spec fn mark_position(tokens: [[u8]]) -> Int {
+  symbols_in(tokens[..tokens.find_where(token => is_marked(token)) else 0]).size
+}
+
+// There's a symbol, all are known, and any stress mark is the only one and has a vowel after it.
+pub spec fn is_pronounceable(tokens: [[u8]], inventory: Inventory) -> Bool {
+  symbols = symbols_in(tokens)
+  marks = tokens.count(token => is_marked(token))
+  not symbols.is_empty()
+    and (every symbol in symbols {
+      any sound in inventory.sounds { sound.symbol == symbol }
+    })
+    and marks <= 1
+    and if marks == 1 {
+      any at in mark_position(tokens)..symbols.size {
+        any sound in inventory.sounds { sound.symbol == symbols[at] and sound.is_vowel }
+      }
+    }
+}
+
+// It has exactly the sounds that are written, and is stressed on the first vowel after the mark.
+pub spec fn Pronunciation.is_written_as(self, tokens: [[u8]], inventory: Inventory) -> Bool {
+  symbols = symbols_in(tokens)
+  mark = mark_position(tokens)
+  @sounds.size == symbols.size
+    and (every at, id in @sounds {
+      id < inventory.sounds.size and inventory.sounds[id].symbol == symbols[at]
+    })
+    and (every at in mark..(@stressed_vowel else @sounds.size) {
+      not inventory.sounds[@sounds[at]].is_vowel
+    })
+    and if @stressed_vowel is some(at) { at >= mark and inventory.sounds[@sounds[at]].is_vowel }
+}
+
+// Returns none if the token has no stress mark.
+fn strip_mark(token: Str) -> Str? {
+  claim (result is not none) == is_marked(token)
+  claim (result else token) == without_mark(token)
+
+  for mark in stress_marks {
+    if token.strip_prefix(mark) is some(rest) { return rest }
+  }
+
+  none
+}
+
+// Returns the symbols, and how many of them come before the stress mark if there is one.
+fn split_symbols(text: Str) -> (List<Text>, Size?) {
+  spec tokens = text.word_list()
+  claim succeeds == (tokens.count(token => is_marked(token)) <= 1)
+  claim if succeeds {
+    result.0 == symbols_in(tokens)
+      and (result.1 is none) == (tokens.count(token => is_marked(token)) == 0)
+      and (result.1 else 0) == mark_position(tokens)
+  }
+
   var symbols = List<Text>(), marked: Size? = none
-  for token in text.words() {
-    after_mark = stress_marks.filter_map(mark => token.strip_prefix(mark)).first()
+  for at, token in text.words().list() {
+    invariant symbols == symbols_in(tokens[..at])
+    invariant tokens[..at].count(done => is_marked(done)) == if marked is none { 0 } else { 1 }
+    invariant if marked is some(position) { position == mark_position(tokens) }
+
+    after_mark = strip_mark(token)
     if after_mark is not none {
       if marked is not none { fail Malformed.stressed_twice }
       marked = symbols.size
@@ -26,6 +95,25 @@ pub fn Pronunciation.read(text: Str, inventory: Inventory) -> Pronunciation {
     if not symbol.is_empty() { symbols.push(symbol) }
   }
 
+  (symbols, marked)
+}
+
+// Reads symbols that are separated by spaces, such as "k oː ˈn ɛi n". A stress mark may stand alone
+// or be joined to the next symbol.
+pub fn Pronunciation.read(text: Str, inventory: Inventory) -> Pronunciation {
+  claim succeeds == is_pronounceable(text.word_list(), inventory)
+  claim if succeeds { result.is_written_as(text.word_list(), inventory) }
+
+  // Nothing that's written goes unheard, other than a stress mark.
+  claim if succeeds {
+    every token in text.word_list() {
+      token == "ˈ"
+        or token == "'"
+        or any id in result.sounds { token.ends_with(inventory.sounds[id].symbol) }
+    }
+  }
+
+  (symbols, marked) = split_symbols(text)
   sounds = inventory.look_up(symbols)
   if sounds.is_empty() { fail Malformed.no_sounds }
   stressed_vowel = first_vowel(sounds.map(id => inventory.sounds[id].is_vowel), marked else 0)

@@ -21,6 +21,18 @@ test "a malformed pronunciation is refused" {
   expect said("k ˈq t") fails UnknownSound { symbol: "q" }
 }
 
+test "no mark or space is taken for a sound, or moves the stress" {
+  sounds = Inventory.read(features).look_up(["x", "aː", "ɔ", "s", "s"])
+  expect said(each("x aː ˈɔ s s", " x  aː\t' ɔ s\ns "))
+    == Pronunciation { sounds, stressed_vowel: 2 }
+  expect said(each("ˈ x aː ɔ s s", "x 'aː ɔ s s")) == Pronunciation { sounds, stressed_vowel: 1 }
+}
+
+test "what only resembles a stress mark or a space is refused, and not dropped" {
+  token = each("ˈˈɑ", "'ˈ", "ɑˈ", "ˌɑ", "’ɑ", ".", "ɑ\u{a0}s")
+  expect said("k {token} t ə") fails UnknownSound { .. }
+}
+
 test "a shared beginning" {
   expect relation_of("k aː b ə l", "k aː m ə r") == :onset
   expect relation_of("k aː b ə l", "k aː m ə r", onset_size: 3) == :unrelated

@@ -8,6 +8,7 @@ pub type SoundId = Size
 pub data Sound { symbol: Text, is_vowel: Bool, features: List<Text> }
 
 pub type Inventory { pub readonly sounds: List<Sound> }
+  claim @sounds.all_distinct(sound => sound.symbol)
 
 pub data UnknownSound { symbol: Text }
 
