@@ -14,6 +14,8 @@ pub type Lexicon {
   pub readonly words: List<Word>,
   by_spelling: Map<Text, WordId>,
 }
+  claim every id, word in @words { @by_spelling.get(word.spelling) == id }
+  claim every spelling, id in @by_spelling { id < @words.size and @words[id].spelling == spelling }
 
 // Spreadsheets that separate cells with semicolons write a decimal comma. A point is refused there,
 // since 1.500 may mean 1500.
@@ -45,6 +47,20 @@ pub fn Lexicon.read(
   take inventory: Inventory,
   frequencies: Map<Text, Frequency>,
 ) -> Lexicon {
+  // Each row becomes a word, with its own sounds and frequency. So a faulty row is never skipped.
+  claim if succeeds and Sheet.parse(text) returns parsed {
+    result.inventory == old inventory
+      and result.words.size == parsed.rows.size
+      and every id, word in result.words {
+        word.spelling == parsed.cell(id, "word")
+          and word.pronunciation.is_written_as(
+            parsed.cell(id, "sounds").word_list(),
+            result.inventory,
+          )
+          and frequencies.get(word.spelling) == word.frequency
+      }
+  }
+
   sheet = Sheet.parse(text)
   word_column = sheet.column("word")
   sounds_column = sheet.column("sounds")
@@ -71,7 +87,16 @@ pub fn Lexicon.read(
   Lexicon { inventory, words, by_spelling }
 }
 
-pub fn Lexicon.find(self, spelling: Str) -> WordId? { @by_spelling.get(spelling) }
+pub spec fn Lexicon.spells(self, id: WordId, spelling: [u8]) -> Bool {
+  id < @words.size and @words[id].spelling == spelling
+}
+
+pub fn Lexicon.find(self, spelling: Str) -> WordId? {
+  claim (result is none) == every word in @words { word.spelling != spelling }
+  claim if result is some(id) { @spells(id, spelling) }
+
+  @by_spelling.get(spelling)
+}
 
 pub fn Lexicon.spelling(self, word: WordId) -> Str { @words[word].spelling }
 

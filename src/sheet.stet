@@ -42,3 +42,10 @@ pub fn Sheet.column(self, name: Str) -> Size {
   @columns.find_where(column => column == name)
     else fail Refusal { line: none, message: "there is no column called \"{name}\"" }
 }
+
+// What a row has in the column of this name.
+pub spec fn Sheet.cell(self, row: Int, name: Str) -> [u8] {
+  column = @columns.find_where(column => column == name) else return []
+  found = @rows.get(row) else return []
+  found.cells.get(column) else ""
+}

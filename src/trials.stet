@@ -48,26 +48,63 @@ fn role_in(row: Row, column: Size) -> Relation {
     else fail row.refusal("the role \"{row.cells[column]}\" isn't one of {roles}")
 }
 
+fn picture_in(row: Row, columns: (Size, Size), lexicon: Lexicon) -> Picture {
+  claim if succeeds {
+    columns.0 < row.cells.size
+      and columns.1 < row.cells.size
+      and result.is_written_as(row.cells[columns.0], row.cells[columns.1], lexicon)
+  }
+
+  Picture { word: word_in(row, columns.0, lexicon), planned: role_in(row, columns.1) }
+}
+
+// The trial has the row's name and words, and each picture has the role that was planned for it.
+pub spec fn Trial.is_written_in(self, sheet: Sheet, row: Int, lexicon: Lexicon) -> Bool {
+  @name == sheet.cell(row, "trial")
+    and lexicon.spells(@target, sheet.cell(row, "target"))
+    and @others[0].is_written_as(sheet.cell(row, "picture2"), sheet.cell(row, "role2"), lexicon)
+    and @others[1].is_written_as(sheet.cell(row, "picture3"), sheet.cell(row, "role3"), lexicon)
+    and @others[2].is_written_as(sheet.cell(row, "picture4"), sheet.cell(row, "role4"), lexicon)
+}
+
+pub spec fn Picture.is_written_as(self, word: [u8], role: [u8], lexicon: Lexicon) -> Bool {
+  lexicon.spells(@word, word) and @planned.name == role.lower_ascii()
+}
+
 pub fn read_trials(text: Str, lexicon: Lexicon) -> List<Trial> {
+  claim if succeeds and Sheet.parse(text) returns parsed {
+    result.size == parsed.rows.size
+      and every row, trial in result { trial.is_written_in(parsed, row, lexicon) }
+  }
+
   sheet = Sheet.parse(text)
   name_column = sheet.column("trial")
   target_column = sheet.column("target")
-  other_columns = [2, 3, 4].map(n => (sheet.column("picture{n}"), sheet.column("role{n}")))
+  second = (sheet.column("picture2"), sheet.column("role2"))
+  third = (sheet.column("picture3"), sheet.column("role3"))
+  fourth = (sheet.column("picture4"), sheet.column("role4"))
 
   var trials = List<Trial>(), names = Set<Text>()
-  for row in sheet.rows {
+  for at, row in sheet.rows {
+    invariant trials.size == at
+    invariant every done, trial in trials { trial.is_written_in(sheet, done, lexicon) }
+
     name = row.cells[name_column]
     if name.is_empty() { fail row.refusal("the trial has no name") }
     if names.has(name) { fail row.refusal("the trial \"{name}\" is listed twice") }
     names.add(name)
 
     target = word_in(row, target_column, lexicon)
-    others = other_columns.map(((picture, role)) => {
-      Picture { word: word_in(row, picture, lexicon), planned: role_in(row, role) }
-    })
+    others: List<Picture> = [
+      picture_in(row, second, lexicon),
+      picture_in(row, third, lexicon),
+      picture_in(row, fourth, lexicon),
+    ]
 
     if not all_differ(target, others) { fail row.refusal("the four pictures have to differ") }
-    trials.push(Trial { name, target, others })
+    trial = Trial { name, target, others }
+    prove trial.is_written_in(sheet, at, lexicon)
+    trials.push(trial)
   }
 
   trials
