@@ -9,8 +9,9 @@ pub const one = 1_000_000  // The level 1, in units.
 
 pub type MismatchWeight = Decimal(2) where 0 <= it <= 100
 
-// Costs are in thousandths of a sound that's missing or extra.
-const whole_sound = 1000
+// Costs are in millionths of a sound that's missing or extra. Rounding them more coarsely would
+// show in the activations.
+const whole_sound = 1_000_000
 
 // Another sound costs at least half as much as a missing one, and more as more features differ.
 fn substitution_cost(contrast: Contrast) -> Int {

@@ -30,3 +30,9 @@ test "only the silence rules out a longer word" {
 test "an unlike word never fits" {
   expect fits_of("k aː b ə l", "v ɪ s") == "0.00 0.00 0.00 0.00 0.00 0.00 0.00"
 }
+
+// These differ in 7 of 8 features, which costs 0.9375. So the last fit is 1 - 2 * 0.9375 / 2.
+test "a cost keeps as many places as a fit does" {
+  inventory = Inventory.read("sound,vowel,1,2,3,4,5,6,7\nw,no,,,,x,x,x,x\nb,no,x,x,x,,,,")
+  expect Speech([0], inventory).fits([1], 0) == [0, 0, 0.0625]
+}

@@ -17,9 +17,9 @@ pub fn demo_lexicon() -> Lexicon {
 }
 
 // Makes a lexicon from rows such as "kat,k ɑ t,50".
-pub fn lexicon_of(rows: [Text]) -> Lexicon {
+pub fn lexicon_of(rows: [Text], features: Str = demo_features) -> Lexicon {
   text = "word,sounds,frequency\n" + rows.join("\n")
-  Lexicon.read(text, Inventory.read(demo_features), read_frequencies(text))
+  Lexicon.read(text, Inventory.read(features), read_frequencies(text))
 }
 
 pub fn id_of(lexicon: Lexicon, spelling: Str) -> WordId {

@@ -52,13 +52,22 @@ test "homophones that are equally frequent tie exactly" {
   expect curve_of("hart", "hart", lexicon) == curve_of("hard", "hart", lexicon)
 }
 
-// Generated words use few sounds, so that they often overlap.
+// Generated words use few sounds, so that they often overlap. Two pairs of them have the same
+// features, and w differs from ɔ only in not being a vowel.
 table Phone | symbol: Str | features: Str {
-  p         | "p"         | "consonant,labial,stop,no,,,,"
-  b         | "b"         | "consonant,labial,stop,yes,,,,"
-  s         | "s"         | "consonant,alveolar,fricative,no,,,,"
-  a         | "ɑ"         | "vowel,,,,low,back,no,short"
-  o         | "ɔ"         | "vowel,,,,mid,back,yes,short"
+  p         | "p"         | "no,labial,stop,no,,,,"
+  p_twin    | "pʰ"        | "no,labial,stop,no,,,,"
+  b         | "b"         | "no,labial,stop,yes,,,,"
+  s         | "s"         | "no,alveolar,fricative,no,,,,"
+  a         | "ɑ"         | "yes,,,,low,back,no,short"
+  a_twin    | "A"         | "yes,,,,low,back,no,short"
+  o         | "ɔ"         | "yes,,,,mid,back,yes,short"
+  w         | "w"         | "no,,,,mid,back,yes,short"
+}
+
+fn phone_features() -> Text {
+  "sound,vowel,place,manner,voiced,height,backness,rounded,length\n"
+    + Phone.all.map(phone => "{phone.symbol},{phone.features}").join("\n")
 }
 
 type Phones = List<Phone> where 1 <= it.size <= 5
@@ -69,12 +78,33 @@ fn spelled(phones: [Phone]) -> List<Text> { phones.map(phone => Text(phone.symbo
 
 // Returns each entry's curve.
 fn curves_for(heard: [Phone], entries: [Entry], parameters: Parameters) -> List<List<Level>> {
-  lexicon = lexicon_of(List.filled_by(entries.size, at => {
+  rows = List.filled_by(entries.size, at => {
     "w{at},{spelled(entries[at].phones).join(" ")},{entries[at].frequency}"
-  }))
+  })
 
+  lexicon = lexicon_of(rows, phone_features())
   race = listen(lexicon.inventory.look_up(spelled(heard)), lexicon, parameters)
   List.filled_by(entries.size, word => race.curve(word))
+}
+
+test "symbols with the same features excite words alike" (heard: Phones, entries: Entries) {
+  twins = heard.map(phone => match phone {
+    :p => Phone.p_twin
+    :p_twin => :p
+    :a => :a_twin
+    :a_twin => :a
+    else => phone
+  })
+
+  expect curves_for(twins, entries, usual) == curves_for(heard, entries, usual)
+}
+
+test "symbols with the same features don't make words overlap" {
+  word = Entry { phones: [:p, :a], frequency: 1 }
+  twin = Entry { phones: [:p_twin, :a_twin], frequency: 1 }
+  alone = curves_for([:p, :a], [word], usual)[0]
+  expect curves_for([:p, :a], [word, twin], usual) == [alone, alone]
+  expect curves_for([:p, :a], [word, word], usual)[0][20] < alone[20]
 }
 
 test "the order of the word list changes no activation" (heard: Phones, a: Entries, b: Entries) {
@@ -93,7 +123,7 @@ fn model_cost(a: Phone, b: Phone) -> F64 {
   (left, right) = (a.features.split(',').list(), b.features.split(',').list())
   columns = List.filled_by(left.size, at => at).filter(at => left[at] != "" or right[at] != "")
   share = F64(columns.count(at => left[at] != right[at])) / F64(columns.size)
-  if a == b { 0.0 } else { 0.5 + 0.5 * share }
+  if left == right { 0.0 } else { 0.5 + 0.5 * share }
 }
 
 fn model_distance(a: [Phone], b: [Phone]) -> F64 {

@@ -55,6 +55,18 @@ test "words can be alike at both ends, or throughout" {
   expect relation_of("ˈk aː n ɔ n", "k aː ˈn ɔ n") == :homophone
 }
 
+test "symbols with the same features are different sounds for onsets and rhymes" {
+  inventory = Inventory.read("sound,vowel,kind\nr,no,trill\nR,no,trill\na,yes,low\nA,yes,low")
+  (other, relation) = each(
+    ("r a r", Relation.homophone),
+    ("r a R", Relation.onset),
+    ("R a r", Relation.rhyme),
+    ("r A r", Relation.unrelated),
+  )
+  expect Pronunciation.read("r a r", inventory).relation(Pronunciation.read(other, inventory), 2)
+    == relation
+}
+
 test "a relation is the same from either side" (a: Pronunciation, b: Pronunciation, n: OnsetSize) {
   expect a.relation(b, n) == b.relation(a, n)
 }
