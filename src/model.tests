@@ -1,0 +1,98 @@
+// Made-up words, and a plain version of README.md's rules that shares no logic with the program.
+import ./network { Parameters }
+
+// Generated words use few sounds, so that they often overlap. Two pairs of them have the same
+// features, and w differs from ɔ only in not being a vowel.
+pub table Phone | symbol: Str | features: Str {
+  p             | "p"         | "no,labial,stop,no,,,,"
+  p_twin        | "pʰ"        | "no,labial,stop,no,,,,"
+  b             | "b"         | "no,labial,stop,yes,,,,"
+  s             | "s"         | "no,alveolar,fricative,no,,,,"
+  a             | "ɑ"         | "yes,,,,low,back,no,short"
+  a_twin        | "A"         | "yes,,,,low,back,no,short"
+  o             | "ɔ"         | "yes,,,,mid,back,yes,short"
+  w             | "w"         | "no,,,,mid,back,yes,short"
+}
+
+pub fn phone_features() -> Text {
+  "sound,vowel,place,manner,voiced,height,backness,rounded,length\n"
+    + Phone.all.map(phone => "{phone.symbol},{phone.features}").join("\n")
+}
+
+pub type Phones = List<Phone> where 1 <= it.size <= 5
+pub data Entry { phones: Phones, frequency: u8 }
+pub type Entries = List<Entry> where it.size <= 6
+
+pub fn spelled(phones: [Phone]) -> List<Text> { phones.map(phone => Text(phone.symbol)) }
+
+// Entry n is the word wn.
+pub fn entry_rows(entries: [Entry]) -> List<Text> {
+  List.filled_by(entries.size, at => {
+    "w{at},{spelled(entries[at].phones).join(" ")},{entries[at].frequency}"
+  })
+}
+
+// What follows is README.md's account of the network, in floats, and over every pair of words.
+fn model_cost(a: Phone, b: Phone) -> F64 {
+  (left, right) = (a.features.split(',').list(), b.features.split(',').list())
+  columns = List.filled_by(left.size, at => at).filter(at => left[at] != "" or right[at] != "")
+  share = F64(columns.count(at => left[at] != right[at])) / F64(columns.size)
+  if left == right { 0.0 } else { 0.5 + 0.5 * share }
+}
+
+fn model_distance(a: [Phone], b: [Phone]) -> F64 {
+  if a.is_empty() or b.is_empty() { return F64(a.size + b.size) }
+  skipped = 1.0 + min(model_distance(a[1..], b), model_distance(a, b[1..]))
+  min(skipped, model_cost(a[0], b[0]) + model_distance(a[1..], b[1..]))
+}
+
+fn model_fit(heard: [Phone], word: [Phone], arrived: Int, mismatch: F64) -> F64 {
+  if arrived == 0 { return 0.0 }
+  var cost = model_distance(heard[..min(arrived, heard.size)], word)
+  if arrived <= heard.size {
+    for size in 0..word.size {
+      cost = min(cost, model_distance(heard[..arrived], word[..size]))
+    }
+  }
+
+  max(0.0, 1.0 - 2.0 * cost / F64(arrived)) / (1.0 + mismatch * cost)
+}
+
+fn model_overlap(word: [Phone], rival: [Phone]) -> F64 {
+  own = Phone.all.filter(phone => word.has(phone))
+  F64(own.count(phone => rival.has(phone))) / F64(own.size)
+}
+
+pub fn model_frames(heard: [Phone], entries: [Entry], given: Parameters) -> List<List<F64>> {
+  top = F64(entries.map(entry => entry.frequency).max() else 0)
+  fits = entries.map(entry => {
+    List.filled_by(heard.size + 2, n => model_fit(heard, entry.phones, n, F64(given.mismatch)))
+  })
+
+  var frames: List<List<F64>> = [List.filled(entries.size, 0.0)]
+  for step in 1..=heard.size * given.sound_steps + given.silent_steps {
+    done = min(step / given.sound_steps, heard.size)
+    part = min(F64(step) / F64(given.sound_steps) - F64(done), 1.0)
+    before = copy frames[step - 1]
+    frames.push(List.filled_by(entries.size, at => {
+      familiarity = if top == 0.0 {
+        0.0
+      } else {
+        (1.0 + F64(entries[at].frequency)).ln() / (1.0 + top).ln()
+      }
+
+      fit = fits[at][done] * (1.0 - part) + fits[at][done + 1] * part
+      e = F64(given.excitation) * fit * (1.0 + F64(given.frequency_weight) * familiarity)
+      var i = 0.0
+      for other, rival in entries {
+        if other != at {
+          i += model_overlap(entries[at].phones, rival.phones) * before[other].powi(2)
+        }
+      }
+
+      (before[at] + e) / (1.0 + e + F64(given.decay) + F64(given.inhibition) * i)
+    }))
+  }
+
+  frames
+}
