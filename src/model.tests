@@ -1,5 +1,8 @@
 // Made-up words, and a plain version of README.md's rules that shares no logic with the program.
 import ./network { Parameters }
+import ./prediction { Settings }
+import ./pronunciation { Relation }
+import ./recognition { Criterion }
 
 // Generated words use few sounds, so that they often overlap. Two pairs of them have the same
 // features, and w differs from ɔ only in not being a vowel.
@@ -95,4 +98,67 @@ pub fn model_frames(heard: [Phone], entries: [Entry], given: Parameters) -> List
   }
 
   frames
+}
+
+// The made-up words have no stress marks, so a rhyme starts at the first vowel.
+fn model_rhyme(word: [Phone]) -> [Phone] {
+  word[word.find_where(phone => phone.features.starts_with("yes")) else word.size..]
+}
+
+pub fn model_relation(a: [Phone], b: [Phone], onset_size: Int) -> Relation {
+  if a == b { return :homophone }
+  size = min(onset_size, min(a.size, b.size))
+  rhymes = not model_rhyme(a).is_empty() and model_rhyme(a) == model_rhyme(b)
+  if a[..size] == b[..size] {
+    return if rhymes { :onset_and_rhyme } else { :onset }
+  }
+
+  if rhymes { :rhyme } else { :unrelated }
+}
+
+// Takes every word's curve, in millionths, and returns the word that's recognized and the step.
+pub fn model_winner(curves: [List<Int>], criterion: Criterion) -> (Int, Int)? {
+  for step in criterion.hold_steps..curves[0].size {
+    for word, curve in curves {
+      has_held = every at in step - criterion.hold_steps..step + 1 {
+        every other, rival in curves {
+          other == word or curve[at] - rival[at] >= criterion.lead.units
+        }
+      }
+
+      if has_held { return (word, step) }
+    }
+  }
+
+  none
+}
+
+// Returns the reasons why a word other than the target spoils the trial. It has a role if it has a
+// picture.
+pub fn model_reasons(
+  word: Int,
+  target: Int,
+  role: Relation?,
+  relation: Relation,
+  curves: [List<Int>],
+  given: Settings,
+) -> List<Text> {
+  active_steps = List
+    .filled_by(curves[word].size, step => step)
+    .filter(step => curves[word][step] > given.tolerance.units)
+  is_close_at_end = active_steps.any(step => {
+    step + given.criterion.hold_steps >= curves[word].size - 1
+      and curves[target][step] - curves[word][step] < given.criterion.lead.units
+  })
+
+  winner = model_winner(curves, given.criterion).map(((found, _)) => found)
+  var reasons = List<Text>()
+  if role is some(planned) and planned != relation { reasons.push("wrong_relation") }
+  if role == :unrelated and relation == :unrelated and not active_steps.is_empty() {
+    reasons.push("active_distractor")
+  }
+
+  if winner == word and (role else :unrelated) == :unrelated { reasons.push("recognized_instead") }
+  if winner is none and role is none and is_close_at_end { reasons.push("blocks_recognition") }
+  reasons
 }
