@@ -85,6 +85,8 @@ table Output  | file_name: Str {
   report      | "report.html"
 }
 
+fn Output.path(self, folder: Path) -> Path { "{folder}/{@file_name}" }
+
 fn Output.contents(self, predictions: [Prediction], lexicon: Lexicon) -> Text {
   match self {
     :competitors => tables.competitors(predictions, lexicon)
@@ -108,8 +110,16 @@ fn load<T: Owned>(path: Path, name: Str, parse: fn(Str) -> T fails Refusal) -> T
 }
 
 fn refuse_to_overwrite(input: Path, folder: Path) {
-  for output in Output.all {
-    if io.is_same_file(input, "{folder}/{output.file_name}") {
+  claim if succeeds {
+    every output: Output { io.is_same_file(input, output.path(folder)) returned false }
+  }
+
+  for at, output in Output.all {
+    invariant every done in Output.all[..at] {
+      io.is_same_file(input, done.path(folder)) returned false
+    }
+
+    if io.is_same_file(input, output.path(folder)) {
       message = "the result {output.file_name} would overwrite an input, so choose another --out"
       fail Failure { exit_code: cannot_start, message }
     }
@@ -117,6 +127,16 @@ fn refuse_to_overwrite(input: Path, folder: Path) {
 }
 
 fn save_results(options: Options, predictions: [Prediction], lexicon: Lexicon) {
+  // A file is only saved where none of the inputs was found.
+  claim before io.save(path, _, _) {
+    io.is_same_file(options.features.path(), path) returned false
+      and io.is_same_file(options.pronunciations.path(), path) returned false
+      and io.is_same_file(options.frequencies.path(), path) returned false
+      and io.is_same_file(options.trials.path(), path) returned false
+  }
+
+  claim never uses files except [files.read, io.make_folders, io.lock, io.save]
+
   folder = options.out.path()
   io.make_folders(folder)
 
@@ -127,7 +147,7 @@ fn save_results(options: Options, predictions: [Prediction], lexicon: Lexicon) {
   refuse_to_overwrite(options.frequencies.path(), folder)
   refuse_to_overwrite(options.trials.path(), folder)
   for output in Output.all {
-    io.save("{folder}/{output.file_name}", output.contents(predictions, lexicon))
+    io.save(output.path(folder), output.contents(predictions, lexicon))
   }
 }
 
@@ -154,6 +174,15 @@ fn run(options: Options) {
 }
 
 fn main() -> u8 {
+  // Nothing on disk changes until all four inputs have been accepted.
+  claim never uses files except [files.read, save_results]
+  claim before save_results(_, _, _) {
+    Inventory.read returned _
+      and read_frequencies returned _
+      and Lexicon.read returned _
+      and read_trials returned _
+  }
+
   options = cli.read<Options>("heard") catch e { return cli.report(e) }
   run(options) catch failure {
     return io.report(failure.exit_code, "heard: {system.unquoted_line(failure.message)}")

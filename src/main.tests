@@ -298,6 +298,20 @@ test "no result overwrites an input" with scenarios {
   })
 }
 
+test "an input is safe however its path is spelled" with scenarios {
+  path = each("./results/looks.csv", "results/../results/looks.csv")
+  with_demo(() => {
+    expect run_command(usual).exit_code == 0
+    write_file("results/looks.csv", demo_trials)
+    before = Output.all.map(output => result_file(output.file_name))
+
+    stderr = "heard: the result looks.csv would overwrite an input, so choose another --out\n"
+    expect run_command("{lists} --trials {path} --out results --decay 0.5")
+      == CommandResult { exit_code: 2, stderr }
+    expect Output.all.map(output => result_file(output.file_name)) == before
+  })
+}
+
 test "each way of failing has its exit code" with scenarios {
   with_demo(() => {
     expect run_command("{lists} --trials counts.csv --out results") == CommandResult {
