@@ -39,7 +39,8 @@ SPEC.md is a short brief. These are the choices that its owner is most likely to
   A planned competitor that wins or blocks the target doesn't count as spoiling the trial.
 - Times are multiples of 10 ms. A sound lasts at most 1 s, and the other times are at most 10 s, since
   a trial keeps all of its steps in memory.
-- Shares of looks have four decimal places. To add up to 1, equally active pictures may differ by 0.0001.
+- Shares of looks have four decimal places. To add up to 1, equally active pictures may differ by 0.0001,
+  in favor of the earlier one.
 - Only the first fault in the input is reported.
 - A run replaces the result files in its folder, each one whole. If it's stopped or the disk fails
   while it writes, some may still be from the run before.

@@ -83,25 +83,45 @@ Words crowd one another in a very large list, so lower `--lead` if many trials s
 four cores, 300 trials took 4 s and 100 MB with 40,000 made-up words, and 46 s and 730 MB with 400,000.
 
 ## What's proved, and what's tested
+The proofs begin once a file has been split into cells, take the network's activations as given, and
+end before the results are written out as text. They don't rule out that a run stops with an error.
+
 Proved for every input:
 
-- Given the activations, a word is recognized only after holding the lead for the required time, and
-  at the first such step. A trial is undecided only if no word ever did. Nobody wins on a tie.
-- Given the pronunciations as they were read, two words are called onset competitors, rhymes or
-  homophones exactly when their sounds make them so, and a target's list of competitors has all of
-  those and no others.
-- Looking up a word's symbols fails exactly when one is unknown, and none is skipped or swapped.
-- A trial's pictures pass exactly when each is related as planned and no unrelated one's curve goes
-  above the tolerance. Fetching a word's curve is only tested.
-- The shares of looks are never negative, and add up to exactly 1.
+- **Reading.** If a table is accepted, no row is skipped. Each sound has its row's symbol and is a
+  vowel as the row says, each word has its row's spelling and sounds, and each trial has its row's
+  words and roles.
+- **Pronunciations.** A word has exactly the symbols that are written, in order. It's stressed on the
+  first vowel after the mark, or on its first vowel if there's no mark. A pronunciation is refused
+  exactly when it has an unknown symbol, no symbols, a second mark, or a mark with no vowel after it.
+- **Competitors.** Two words are called onset competitors, rhymes or homophones exactly when their
+  sounds make them so, and a trial gives every other word its true relation to the target.
+- **Curves.** A word has one activation at each step, from rest to the trial's end. Each reported
+  curve is that of the word that it names, and all four pictures have one.
+- **Recognition.** The word that's named has held the lead over every other word for the required
+  time, and no word did so sooner. A trial is undecided only if none ever did. Nobody wins on a tie.
+- **Spoilers.** A word is blamed for one of the four reasons exactly when that reason is true of it.
+  So in a clean trial every picture is related as planned, and no unrelated one is recognized or goes
+  above the tolerance.
+- **Looks.** The shares are never negative, and add up to exactly 1. Each is less than 0.0001 from its
+  part of the weights of step 7, as they're computed in floating point and rounded to 15 places.
+  A more active picture never gets a smaller share, given the check on the weights below.
+- **Files.** Nothing on disk changes until all four inputs have been accepted. A result is only saved
+  under a name that was found not to be any of the inputs. That doesn't cover files that another
+  program moves during the run.
 
-Checked at run time: every activation is between 0 and 1.
+Checked at run time, on every call:
+
+- Every activation is between 0 and 1, and a trial's four pictures differ.
+- A more active picture never has a smaller weight, since the prover can't show that exp is increasing.
 
 Only tested:
 
-- The network follows steps 1 to 5, against a separate, plain version of them on generated words. It
-  doesn't depend on the order of the word list, or on sounds that haven't arrived.
-- Looks follow step 7, and a more active picture never gets fewer.
-- Finding the words that are recognized instead of the target, or that block it.
-- Reading the files and the settings, including splitting a pronunciation into symbols and a stress
-  mark, and writing the results. Inputs aren't overwritten, and refused input changes no results.
+- The network follows steps 1 to 5, against a separate, plain version of them (src/model.tests) on
+  generated words, which include symbols with the same features. It doesn't depend on the order of
+  the word list, or on sounds that haven't arrived.
+- Splitting a file into cells, and reading the features' values and the frequencies.
+- Each option changes the setting that it names, and no other.
+- Choosing which words with no picture get a curve.
+- Passing the inputs on to the predictions, and writing those out. All five tables are compared with
+  the plain version on generated trials. The printed summary and report.html are tried on examples.
