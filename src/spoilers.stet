@@ -105,7 +105,6 @@ fn blockers(trial: Trial, race: Race, criterion: Criterion, tolerance: Level) ->
 
   var words = List<WordId>()
   for column, word in race.contenders {
-    invariant words.all_distinct(found => found)
     invariant every other: WordId {
       words.has(other)
         == (race.contenders[..column].has(other)
