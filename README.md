@@ -95,7 +95,7 @@ Proved for every input:
   first vowel after the mark, or on its first vowel if there's no mark. A pronunciation is refused
   exactly when it has an unknown symbol, no symbols, a second mark, or a mark with no vowel after it.
 - **Competitors.** Two words are called onset competitors, rhymes or homophones exactly when their
-  sounds make them so, and a trial gives every other word its true relation to the target.
+  sounds make them so, and a target's list of competitors has all of those and no others.
 - **Curves.** A word has one activation at each step, from rest to the trial's end. Each reported
   curve is that of the word that it names, and all four pictures have one.
 - **Recognition.** The word that's named has held the lead over every other word for the required
@@ -120,7 +120,8 @@ Only tested:
 - The network follows steps 1 to 5, against a separate, plain version of them (src/model.tests) on
   generated words, which include symbols with the same features. It doesn't depend on the order of
   the word list, or on sounds that haven't arrived.
-- Splitting a file into cells, and reading the features' values and the frequencies.
+- Splitting a file into cells, reading the features' values and the frequencies, and accepting
+  every valid table.
 - Each option changes the setting that it names, and no other.
 - Choosing which words with no picture get a curve.
 - Passing the inputs on to the predictions, and writing those out. All five tables are compared with

@@ -48,8 +48,9 @@ pub fn Lexicon.read(
   frequencies: Map<Text, Frequency>,
 ) -> Lexicon {
   // Each row becomes a word, with its own sounds and frequency. So a faulty row is never skipped.
-  claim if succeeds and Sheet.parse(text) returns parsed {
-    result.inventory == old inventory
+  claim if succeeds {
+    Sheet.parse(text) returns parsed
+      and result.inventory == old inventory
       and result.words.size == parsed.rows.size
       and every id, word in result.words {
         word.spelling == parsed.cell(id, "word")

@@ -17,11 +17,13 @@ pub const stress_marks: List<Text> = ["ˈ", "'"]
 
 // Every column but `sound` and `vowel` is a feature.
 pub fn Inventory.read(text: Str) -> Inventory {
-  claim if succeeds and Sheet.parse(text) returns parsed {
-    result.sounds.size == parsed.rows.size and every id, sound in result.sounds {
-      sound.symbol == parsed.cell(id, "sound")
-        and sound.is_vowel == (parsed.cell(id, "vowel").lower_ascii() == "yes")
-    }
+  claim if succeeds {
+    Sheet.parse(text) returns parsed
+      and result.sounds.size == parsed.rows.size
+      and every id, sound in result.sounds {
+        sound.symbol == parsed.cell(id, "sound")
+          and sound.is_vowel == (parsed.cell(id, "vowel").lower_ascii() == "yes")
+      }
   }
 
   sheet = Sheet.parse(text)

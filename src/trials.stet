@@ -72,8 +72,9 @@ pub spec fn Picture.is_written_as(self, word: [u8], role: [u8], lexicon: Lexicon
 }
 
 pub fn read_trials(text: Str, lexicon: Lexicon) -> List<Trial> {
-  claim if succeeds and Sheet.parse(text) returns parsed {
-    result.size == parsed.rows.size
+  claim if succeeds {
+    Sheet.parse(text) returns parsed
+      and result.size == parsed.rows.size
       and every row, trial in result { trial.is_written_in(parsed, row, lexicon) }
   }
 
