@@ -47,6 +47,18 @@ test "a rival suppresses a word only if they share a sound" {
   expect curve_of("pet", "pet", apart) == alone
 }
 
+// Each of these rivals stays below 0.001, so its square is less than a millionth.
+test "a crowd of faint rivals still suppresses a word" {
+  target: List<Text> = ["kat,k ɑ t,1"]
+  crowd = lexicon_of(target + List.filled_by(1000, at => "mat{at},m ɑ t,1"))
+  strict = Parameters { ..usual, excitation: 0.002, mismatch: 100 }
+  race = listen(crowd.words[0].pronunciation.sounds, crowd, strict)
+  expect 0 < race.peaks()[1] < 0.001
+
+  alone = listen(crowd.words[0].pronunciation.sounds, lexicon_of(target), strict)
+  expect race.peaks()[0] < alone.peaks()[0]
+}
+
 test "homophones that are equally frequent tie exactly" {
   frequency = each("0", "1e-320", "7", "1e308")
   lexicon = lexicon_of(["hart,h ɑ r t,{frequency}", "hard,h ɑ r t,{frequency}"])
