@@ -66,35 +66,47 @@ fn model_overlap(word: [Phone], rival: [Phone]) -> F64 {
   F64(own.count(phone => rival.has(phone))) / F64(own.size)
 }
 
-pub fn model_frames(heard: [Phone], entries: [Entry], given: Parameters) -> List<List<F64>> {
+// Returns each entry's excitation at each step.
+pub fn model_inputs(heard: [Phone], entries: [Entry], given: Parameters) -> List<List<F64>> {
   top = F64(entries.map(entry => entry.frequency).max() else 0)
-  fits = entries.map(entry => {
-    List.filled_by(heard.size + 2, n => model_fit(heard, entry.phones, n, F64(given.mismatch)))
+  entries.map(entry => {
+    fits =
+      List.filled_by(heard.size + 2, n => model_fit(heard, entry.phones, n, F64(given.mismatch)))
+    familiarity = if top == 0.0 { 0.0 } else { (1.0 + F64(entry.frequency)).ln() / (1.0 + top).ln() }
+    List.filled_by(1 + heard.size * given.sound_steps + given.silent_steps, step => {
+      done = min(step / given.sound_steps, heard.size)
+      part = min(F64(step) / F64(given.sound_steps) - F64(done), 1.0)
+      fit = fits[done] * (1.0 - part) + fits[done + 1] * part
+      F64(given.excitation) * fit * (1.0 + F64(given.frequency_weight) * familiarity)
+    })
   })
+}
 
+// Returns the activations that follow `before`. Entry n stands for `counts[n]` words just like it.
+pub fn model_step(
+  before: [F64],
+  inputs: [F64],
+  entries: [Entry],
+  counts: [Int],
+  given: Parameters,
+) -> List<F64> {
+  List.filled_by(entries.size, at => {
+    var i = 0.0
+    for other, rival in entries {
+      rivals = if other == at { counts[other] - 1 } else { counts[other] }
+      i += F64(rivals) * model_overlap(entries[at].phones, rival.phones) * before[other].powi(2)
+    }
+
+    (before[at] + inputs[at]) / (1.0 + inputs[at] + F64(given.decay) + F64(given.inhibition) * i)
+  })
+}
+
+pub fn model_frames(heard: [Phone], entries: [Entry], given: Parameters) -> List<List<F64>> {
+  inputs = model_inputs(heard, entries, given)
+  counts = List.filled(entries.size, 1)
   var frames: List<List<F64>> = [List.filled(entries.size, 0.0)]
   for step in 1..=heard.size * given.sound_steps + given.silent_steps {
-    done = min(step / given.sound_steps, heard.size)
-    part = min(F64(step) / F64(given.sound_steps) - F64(done), 1.0)
-    before = copy frames[step - 1]
-    frames.push(List.filled_by(entries.size, at => {
-      familiarity = if top == 0.0 {
-        0.0
-      } else {
-        (1.0 + F64(entries[at].frequency)).ln() / (1.0 + top).ln()
-      }
-
-      fit = fits[at][done] * (1.0 - part) + fits[at][done + 1] * part
-      e = F64(given.excitation) * fit * (1.0 + F64(given.frequency_weight) * familiarity)
-      var i = 0.0
-      for other, rival in entries {
-        if other != at {
-          i += model_overlap(entries[at].phones, rival.phones) * before[other].powi(2)
-        }
-      }
-
-      (before[at] + e) / (1.0 + e + F64(given.decay) + F64(given.inhibition) * i)
-    }))
+    frames.push(model_step(frames[step - 1], inputs.map(own => own[step]), entries, counts, given))
   }
 
   frames

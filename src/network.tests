@@ -1,5 +1,8 @@
 import ./helpers { demo_lexicon, frames_of, id_of, lexicon_of }
-import ./model { Entries, Entry, Phone, Phones, entry_rows, model_frames, phone_features, spelled }
+import ./model {
+  Entries, Entry, Phone, Phones, entry_rows, model_frames, model_inputs, model_step, phone_features,
+  spelled,
+}
 
 const usual = Parameters {
   sound_steps: 8,
@@ -122,6 +125,28 @@ test "the network follows its equations" (heard: Phones, entries: Entries, is_us
     // The network rounds each step to millionths, and the model doesn't.
     for step, activation in curve {
       expect (F64(activation) - expected[step][word]).abs() < 0.0002
+    }
+  }
+}
+
+// Each step is compared by itself, so that rounding can't build up and the bound can be tight.
+test "a step is as exact in a long word list as in a short one" (spoken: Entry, others: Entries) {
+  given = Parameters { ..usual, silent_steps: 10, inhibition: 1, mismatch: 30 }
+  copies = 300
+  entries = [spoken] + others
+  counts = [1] + List.filled(others.size, copies)
+  lexicon = lexicon_of(
+    entry_rows(entries + others.flat_map(entry => List.filled(copies - 1, entry))),
+    phone_features(),
+  )
+
+  race = listen(lexicon.words[0].pronunciation.sounds, lexicon, given)
+  curves = List.filled_by(entries.size, word => race.curve(word).map(level => F64(level)))
+  inputs = model_inputs(spoken.phones, entries, given)
+  for step in 1..race.frames.size {
+    before = curves.map(curve => curve[step - 1])
+    for word, expected in model_step(before, inputs.map(own => own[step]), entries, counts, given) {
+      expect (curves[word][step] - expected).abs() < 0.000005
     }
   }
 }
