@@ -72,7 +72,12 @@ pub fn model_inputs(heard: [Phone], entries: [Entry], given: Parameters) -> List
   entries.map(entry => {
     fits =
       List.filled_by(heard.size + 2, n => model_fit(heard, entry.phones, n, F64(given.mismatch)))
-    familiarity = if top == 0.0 { 0.0 } else { (1.0 + F64(entry.frequency)).ln() / (1.0 + top).ln() }
+    familiarity = if top == 0.0 {
+      0.0
+    } else {
+      (1.0 + F64(entry.frequency)).ln() / (1.0 + top).ln()
+    }
+
     List.filled_by(1 + heard.size * given.sound_steps + given.silent_steps, step => {
       done = min(step / given.sound_steps, heard.size)
       part = min(F64(step) / F64(given.sound_steps) - F64(done), 1.0)

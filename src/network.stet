@@ -92,8 +92,9 @@ fn Unit.input_at(self, step: Size, sound_steps: Int) -> Size {
   (@inputs[finished] * (sound_steps - elapsed) + @inputs[finished + 1] * elapsed) / sound_steps
 }
 
-// Squaring lets one strong word suppress more than a crowd of faint ones does.
-fn output_of(activation: Level) -> Size { activation.units * activation.units / one }
+// Squaring lets one strong word suppress more than a crowd of faint ones does. The square is exact,
+// in millionths of millionths.
+fn output_of(activation: Level) -> Size { activation.units * activation.units }
 
 // Excitation pulls a word toward 1, while decay and its rivals pull it toward 0.
 fn next_activation(activation: Level, excitation: Size, suppression: Size) -> Level {
@@ -113,16 +114,18 @@ fn next_frame(
   sound_count: Size,
   parameters: Parameters,
 ) -> List<Level> {
-  var outputs_by_sound = List.filled(sound_count, 0)
+  var totals = List.filled(sound_count, i128(0))
   for at, unit in units {
     output = output_of(frame[at])
-    for sound in unit.sounds { outputs_by_sound[sound] += output }
+    for sound in unit.sounds { totals[sound] += output }
   }
 
+  // Only the totals are rounded to millionths, or the loss would grow with the word list.
+  outputs_by_sound = totals.map(total => Int(total / one))
   List.filled_by(units.size, at => {
     unit = units[at]
-    rivals =
-      unit.sounds.sum(sound => outputs_by_sound[sound]) / unit.sounds.size - output_of(frame[at])
+    own = output_of(frame[at]) / one
+    rivals = unit.sounds.sum(sound => outputs_by_sound[sound]) / unit.sounds.size - own
     suppression = parameters.decay.units + parameters.inhibition.units * rivals / one
     next_activation(frame[at], unit.input_at(step, parameters.sound_steps), suppression)
   })
