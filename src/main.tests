@@ -161,6 +161,15 @@ test "the demo's last three trials are spoiled, each in its own way" with scenar
   })
 }
 
+// A word levels off below 0.62 with the default rates, and this trial lasts 1,320 ms.
+test "no rival is blamed if the target couldn't meet the criterion by itself" with scenarios {
+  option = each("--lead 0.7", "--hold-ms 2000")
+  with_demo(() => {
+    expect run_command("{lists} --trials one.csv --out results {option}").stdout
+      == "Trial k, klok: undecided\n"
+  })
+}
+
 test "the report charts each trial, and says what spoils it" with scenarios {
   with_demo(() => {
     expect run_command("{usual} --rivals 1").exit_code == 0
