@@ -57,7 +57,8 @@ Times are in milliseconds from the start of the spoken word.
 - `active_distractor`: an unrelated picture's activation goes above `--tolerance`.
 - `recognized_instead`: a word that wasn't planned as a competitor is recognized.
 - `blocks_recognition`: the trial is undecided, and at some point in its last `--hold-ms` a word with
-  no picture was above `--tolerance` and the target wasn't `--lead` ahead of it.
+  no picture was above `--tolerance` and the target wasn't `--lead` ahead of it. Nobody is blamed if
+  the target would stay undecided even with no rivals, as when `--lead` or `--hold-ms` is too high.
 
 The exit code is 0 if the results were written, even if trials are spoiled. It's 1 for refused input,
 such as an unknown sound, 2 for a wrong option or an unreadable file, and 3 if writing failed.
@@ -119,7 +120,8 @@ Only tested:
 
 - The network follows steps 1 to 5, against a separate, plain version of them (src/model.tests) on
   generated words, which include symbols with the same features. It doesn't depend on the order of
-  the word list, or on sounds that haven't arrived.
+  the word list, or on sounds that haven't arrived. Each step is as exact in a list of 1,801 words as
+  in a short one. A target that's played with no rivals follows the same steps.
 - Splitting a file into cells, reading the features' values and the frequencies, and accepting
   every valid table.
 - Each option changes the setting that it names, and no other.

@@ -131,6 +131,29 @@ fn next_frame(
   })
 }
 
+// Returns the units' activations from rest, through `heard_size` sounds and the silence after them.
+fn frames_for(
+  units: [Unit],
+  heard_size: Size,
+  sound_count: Size,
+  parameters: Parameters,
+) -> List<List<Level>> {
+  claim result.size == 1 + heard_size * parameters.sound_steps + parameters.silent_steps
+  claim every frame in result { frame.size == units.size }
+  claim every activation in result[0] { activation == 0 }
+
+  var frames: List<List<Level>> = [List.filled(units.size, 0)]
+  for step in 1..=heard_size * parameters.sound_steps + parameters.silent_steps {
+    frames.push(next_frame(frames[step - 1], units, step, sound_count, parameters))
+  }
+
+  frames
+}
+
+fn top_frequency_of(lexicon: Lexicon) -> F64 {
+  lexicon.words.map(word => F64(word.frequency)).max() else 0.0
+}
+
 // Plays a word's sounds to the network, and then silence.
 pub fn listen(heard: [SoundId], lexicon: Lexicon, parameters: Parameters) -> Race {
   claim every word in result.contenders { word < lexicon.words.size }
@@ -140,7 +163,7 @@ pub fn listen(heard: [SoundId], lexicon: Lexicon, parameters: Parameters) -> Rac
   claim every word: WordId { result.activation(word, 0) == 0 }
 
   speech = Speech(heard, lexicon.inventory)
-  top_frequency = lexicon.words.map(word => F64(word.frequency)).max() else 0.0
+  top_frequency = top_frequency_of(lexicon)
 
   var contenders = List<WordId>(), units = List<Unit>()
   for id, word in lexicon.words {
@@ -150,12 +173,14 @@ pub fn listen(heard: [SoundId], lexicon: Lexicon, parameters: Parameters) -> Rac
     units.push(Unit(word, fits, top_frequency, parameters))
   }
 
-  var frames: List<List<Level>> = [List.filled(units.size, 0)]
-  for step in 1..=heard.size * parameters.sound_steps + parameters.silent_steps {
-    frames.push(
-      next_frame(frames[step - 1], units, step, lexicon.inventory.sounds.size, parameters)
-    )
-  }
+  Race(contenders, frames_for(units, heard.size, lexicon.inventory.sounds.size, parameters))
+}
 
-  Race(contenders, frames)
+// Plays a word as `listen` does, but with no rivals to suppress it.
+pub fn listen_alone(id: WordId, lexicon: Lexicon, parameters: Parameters) -> Race {
+  word = lexicon.words[id]
+  heard = word.pronunciation.sounds
+  fits = Speech(heard, lexicon.inventory).fits(heard, parameters.mismatch)
+  unit = Unit(word, fits, top_frequency_of(lexicon), parameters)
+  Race([id], frames_for([unit], heard.size, lexicon.inventory.sounds.size, parameters))
 }

@@ -100,6 +100,17 @@ test "the order of the word list changes no activation" (heard: Phones, a: Entri
   expect curves_for(heard, a + b, usual) == swapped[b.size..] + swapped[..b.size]
 }
 
+test "a word that's alone rises as it does when nothing inhibits it" (
+  spoken: Entry,
+  others: Entries,
+) {
+  entries = others + [spoken]
+  alone = listen_alone(others.size, lexicon_of(entry_rows(entries), phone_features()), usual)
+  expect alone.contenders == [others.size]
+  expect alone.curve(others.size)
+    == curves_for(spoken.phones, entries, Parameters { ..usual, inhibition: 0 })[others.size]
+}
+
 test "nothing depends on what hasn't arrived" (start: Phones, rest: Phones, entries: Entries) {
   steps = start.size * usual.sound_steps
   expect curves_for(start + rest, entries, usual).map(curve => copy curve[..=steps])

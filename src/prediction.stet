@@ -2,7 +2,7 @@
 import ./fit { Level }
 import ./lexicon { Lexicon, WordId }
 import ./looks { Gaze, Share, are_looks_for, looks_over_time }
-import ./network { Parameters, Race, listen }
+import ./network { Parameters, Race, listen, listen_alone }
 import ./pronunciation { OnsetSize, Relation }
 import ./recognition { Criterion, Outcome, is_right_outcome, outcome_of }
 import ./spoilers { Spoiler, spoilers_of_outcome, spoiling_pictures }
@@ -78,6 +78,8 @@ fn strongest_rivals(race: Race, trial: Trial, lexicon: Lexicon, count: Size) -> 
 
 pub fn predict(trial: Trial, lexicon: Lexicon, settings: Settings) -> Prediction {
   spec played = listen(lexicon.words[trial.target].pronunciation.sounds, lexicon, settings.network)
+  spec unopposed =
+    outcome_of(listen_alone(trial.target, lexicon, settings.network), settings.criterion)
 
   claim result.trial == trial
   claim is_right_outcome(result.outcome, played, settings.criterion)
@@ -103,7 +105,7 @@ pub fn predict(trial: Trial, lexicon: Lexicon, settings: Settings) -> Prediction
     result.spoilers.has(spoiler)
       == (spoiler.is_faulty_picture(trial, played, lexicon, settings.onset_size, settings.tolerance)
         or spoiler.changed_outcome(
-          trial, played, result.outcome, settings.criterion, settings.tolerance,
+          trial, played, result.outcome, unopposed, settings.criterion, settings.tolerance,
         ))
   }
 
@@ -125,8 +127,9 @@ pub fn predict(trial: Trial, lexicon: Lexicon, settings: Settings) -> Prediction
   heard = lexicon.words[trial.target].pronunciation.sounds
   race = listen(heard, lexicon, settings.network)
   outcome = outcome_of(race, settings.criterion)
+  alone = outcome_of(listen_alone(trial.target, lexicon, settings.network), settings.criterion)
   spoilers = spoiling_pictures(trial, race, lexicon, settings.onset_size, settings.tolerance)
-    + spoilers_of_outcome(trial, race, outcome, settings.criterion, settings.tolerance)
+    + spoilers_of_outcome(trial, race, outcome, alone, settings.criterion, settings.tolerance)
   pictured = trial.pictured().map(word => Curve { word, activations: race.curve(word) })
   rivals = strongest_rivals(race, trial, lexicon, settings.rival_count)
   Prediction {

@@ -129,6 +129,7 @@ pub spec fn Spoiler.changed_outcome(
   trial: Trial,
   race: Race,
   outcome: Outcome,
+  alone: Outcome,
   criterion: Criterion,
   tolerance: Level,
 ) -> Bool {
@@ -137,22 +138,26 @@ pub spec fn Spoiler.changed_outcome(
       and winner == @word
       and @word != trial.target
       and every picture in trial.others { picture.word != @word or picture.planned is :unrelated }
-    :blocks_recognition =>
-      outcome is :undecided and blocks(@word, trial, race, criterion, tolerance)
+    :blocks_recognition => outcome is :undecided
+      and alone is not :undecided
+      and blocks(@word, trial, race, criterion, tolerance)
     :wrong_relation | :active_distractor => false
   }
 }
 
 // Nearly every word has competitors with no picture, so one only counts if it changes the outcome.
+// `alone` is the outcome that the target would have with no rivals at all.
 pub fn spoilers_of_outcome(
   trial: Trial,
   race: Race,
   outcome: Outcome,
+  alone: Outcome,
   criterion: Criterion,
   tolerance: Level,
 ) -> List<Spoiler> {
   claim every spoiler: Spoiler {
-    result.has(spoiler) == spoiler.changed_outcome(trial, race, outcome, criterion, tolerance)
+    result.has(spoiler)
+      == spoiler.changed_outcome(trial, race, outcome, alone, criterion, tolerance)
   }
 
   claim result.all_distinct(spoiler => spoiler.word)
@@ -163,6 +168,7 @@ pub fn spoilers_of_outcome(
   match outcome {
     :recognized(word, _) if trial.intends(word) => []
     :recognized(word, _) => [Spoiler { word, reason: :recognized_instead }]
+    :undecided if alone is :undecided => []
     :undecided => blockers(trial, race, criterion, tolerance)
       .map(word => { Spoiler { word, reason: :blocks_recognition } })
   }

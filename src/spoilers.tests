@@ -25,8 +25,9 @@ fn picture_spoilers(roles: [Relation], frames: Str) -> List<Spoiler> {
 }
 
 fn outcome_spoilers(outcome: Outcome, frames: Str) -> List<Spoiler> {
+  alone = Outcome.recognized(0, 1)
   criterion = Criterion { lead: 0.2, hold_steps: 1 }
-  spoilers_of_outcome(trial_with(sound_plan), race_of(frames), outcome, criterion, 0.1)
+  spoilers_of_outcome(trial_with(sound_plan), race_of(frames), outcome, alone, criterion, 0.1)
 }
 
 test "planned competitors may be as active as they like" {
@@ -62,13 +63,10 @@ test "an unpictured word is blamed for an undecided trial if it was too close at
     == [Spoiler { word: 4, reason: :blocks_recognition }]
 }
 
-test "each blocker is blamed, even if the hold outlasts the trial and the target was never excited" {
+test "each close word is found, even if the hold outlasts the trial and the target was never excited" {
   race = Race([6, 1, 5, 4], frames_of("3000 0909"))
   criterion = Criterion { lead: 0.2, hold_steps: 50 }
-  expect spoilers_of_outcome(trial_with(sound_plan), race, :undecided, criterion, 0.1) == [
-    Spoiler { word: 6, reason: :blocks_recognition },
-    Spoiler { word: 4, reason: :blocks_recognition },
-  ]
+  expect blockers(trial_with(sound_plan), race, criterion, 0.1) == [6, 4]
 }
 
 test "it isn't blamed if it was far enough behind, had faded or was too faint to compete" {
