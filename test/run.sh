@@ -16,3 +16,23 @@ status=0
 test "$status" = 2
 grep -q 'looks.csv would overwrite an input' refusal
 cmp "$demo/trials.csv" linked.csv
+
+# Runs the demo, and writes the exit code to the file status.
+run_demo() {
+  status=0
+  "$PROGRAM" --features "$demo/features.csv" --pronunciations "$demo/pronunciations.csv" \
+    --frequencies "$demo/frequencies.csv" --trials "$demo/trials.csv" --out "$1" || status=$?
+  echo "$status" > status
+}
+
+# A summary that can't be written is a failure to write, and the message says what was kept.
+run_demo full > /dev/full 2> refusal
+test "$(cat status)" = 3
+grep -q 'the results were saved, but the summary was lost' refusal
+test -s full/report.html
+
+# A reader that has stopped, as head does, is no failure.
+mkfifo has_stopped
+{ read -r _ < has_stopped; run_demo piped 2> refusal; } | { exec <&-; echo > has_stopped; }
+test "$(cat status)" = 0
+test ! -s refusal
