@@ -151,6 +151,21 @@ fn save_results(options: Options, predictions: [Prediction], lexicon: Lexicon) {
   }
 }
 
+fn print_summary(predictions: [Prediction], lexicon: Lexicon) {
+  var text = ""
+  for prediction in predictions {
+    lines = [summary.headline(prediction, lexicon)]
+      + summary.warnings(prediction, lexicon).map(warning => "  {warning}")
+    for line in lines { text.add("{printf.replace_control_chars(line)}\n") }
+  }
+
+  io.write_stdout(text) catch e {
+    if e.reason is :closed { return }  // The reader has seen enough, as with `| head`.
+    message = "the results were saved, but the summary was lost: {e.unquoted()}"
+    fail Failure { exit_code: output_lost, message }
+  }
+}
+
 fn run(options: Options) {
   inventory = load(options.features.path(), options.features.text(), Inventory.read)
   frequencies = load(options.frequencies.path(), options.frequencies.text(), read_frequencies)
@@ -166,11 +181,7 @@ fn run(options: Options) {
     fail Failure { exit_code: output_lost, message: "the results are incomplete: {e.unquoted()}" }
   }
 
-  for prediction in predictions {
-    lines = [summary.headline(prediction, lexicon)]
-      + summary.warnings(prediction, lexicon).map(warning => "  {warning}")
-    for line in lines { Console.print(printf.replace_control_chars(line)) }
-  }
+  print_summary(predictions, lexicon)
 }
 
 fn main() -> u8 {
