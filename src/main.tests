@@ -336,6 +336,14 @@ test "each way of failing has its exit code" with scenarios {
   })
 }
 
+test "a folder that can't be used isn't said to hold incomplete results" with scenarios {
+  with_demo(() => {
+    stderr = "heard: no results were written: trials.csv: it isn't a folder\n"
+    expect run_command("{lists} --trials one.csv --out trials.csv")
+      == CommandResult { exit_code: 3, stderr }
+  })
+}
+
 test "two runs that share a folder act as if one came after the other" with scenarios {
   with_demo(() => check_concurrent(usual, "{lists} --trials one.csv --out results"))
 }

@@ -36,3 +36,12 @@ mkfifo has_stopped
 { read -r _ < has_stopped; run_demo piped 2> refusal; } | { exec <&-; echo > has_stopped; }
 test "$(cat status)" = 0
 test ! -s refusal
+
+# A result that's a link out of the folder is found before anything is saved.
+mkdir linking
+ln -s ../elsewhere.csv linking/looks.csv
+run_demo linking 2> refusal
+test "$(cat status)" = 3
+grep -q 'no results were written: linking/looks.csv' refusal
+test "$(ls linking)" = looks.csv
+test ! -e elsewhere.csv
