@@ -1,6 +1,8 @@
 // These tests run the real main on a simulated machine, with the demo's files.
 import system { FakeEnv }
-import server/scenarios { CommandResult, check_concurrent, read_file, run_command, write_file }
+import server/scenarios {
+  CommandResult, check_concurrent, main_host, read_file, run_command, write_file,
+}
 import ./helpers {
   demo_features, demo_frequencies, demo_pronunciations, demo_trials, trials_header,
 }
@@ -29,6 +31,8 @@ fn with_demo(scene: fn()) {
 }
 
 fn result_file(name: Str) -> Text { read_file("results/{name}") else panic("{name} was written") }
+
+fn all_results() -> List<Text> { Output.all.map(output => result_file(output.file_name)) }
 
 // Returns a result table's lines, without its header.
 fn lines_of(name: Str) -> List<Text> { result_file(name).lines()[1..].map(line => Text(line)) }
@@ -285,12 +289,12 @@ test "a setting that's out of range is refused" with scenarios {
 test "an unknown sound is refused, and the earlier results stay" with scenarios {
   with_demo(() => {
     expect run_command(usual).exit_code == 0
-    before = Output.all.map(output => result_file(output.file_name))
+    before = all_results()
 
     write_file("words.csv", demo_pronunciations.replace("ɣ l ɑ s", "g l ɑ s"))
     stderr = "heard: words.csv, line 71: unknown sound \"g\" in \"glas\"\n"
     expect run_command(usual) == CommandResult { exit_code: 1, stderr }
-    expect Output.all.map(output => result_file(output.file_name)) == before
+    expect all_results() == before
   })
 }
 
@@ -312,12 +316,12 @@ test "an input is safe however its path is spelled" with scenarios {
   with_demo(() => {
     expect run_command(usual).exit_code == 0
     write_file("results/looks.csv", demo_trials)
-    before = Output.all.map(output => result_file(output.file_name))
+    before = all_results()
 
     stderr = "heard: the result looks.csv would overwrite an input, so choose another --out\n"
     expect run_command("{lists} --trials {path} --out results --decay 0.5")
       == CommandResult { exit_code: 2, stderr }
-    expect Output.all.map(output => result_file(output.file_name)) == before
+    expect all_results() == before
   })
 }
 
@@ -341,6 +345,34 @@ test "a folder that can't be used isn't said to hold incomplete results" with sc
     stderr = "heard: no results were written: trials.csv: it isn't a folder\n"
     expect run_command("{lists} --trials one.csv --out trials.csv")
       == CommandResult { exit_code: 3, stderr }
+  })
+}
+
+test "wherever the disk fails, what's said of the results is true" with scenarios {
+  failing_change = each(0..45)
+  line = "{lists} --trials one.csv --out results --silence-ms 200 --rivals 0"
+  with_demo(() => {
+    expect run_command(line).exit_code == 0
+    wanted = all_results()
+    for output in Output.all { write_file("results/{output.file_name}", "earlier") }
+
+    main_host().edit_disk(disk => { disk.failing_changes = [failing_change] })
+    ended = run_command(line)
+    found = all_results()
+    for at, contents in found { expect contents == wanted[at] or contents == "earlier" }
+
+    if ended.exit_code == 0 {
+      expect found == wanted
+    } else if ended.stderr.starts_with("heard: no results were written: ") {
+      expect ended.exit_code == 3 and found.all(contents => contents == "earlier")
+    } else {
+      expect ended.exit_code == 3
+      expect ended.stderr.starts_with("heard: the results may be incomplete: ")
+    }
+
+    // The failures that are tried reach from the first change to beyond the last.
+    if failing_change == 0 { expect ended.stderr.contains("no results were written") }
+    if failing_change == 44 { expect ended.exit_code == 0 }
   })
 }
 
