@@ -62,6 +62,7 @@ Times are in milliseconds from the start of the spoken word.
 
 The exit code is 0 if the results were written, even if trials are spoiled. It's 1 for refused input,
 such as an unknown sound, 2 for a wrong option or an unreadable file, and 3 if writing failed.
+The message then says whether the results were saved, left untouched, or may be incomplete.
 
 ## The model
 1. **Cost.** After *n* sounds, a word's cost *c* is the least edit distance between those sounds and
@@ -125,6 +126,7 @@ Only tested:
 - Splitting a file into cells, reading the features' values and the frequencies, and accepting
   every valid table.
 - Each option changes the setting that it names, and no other.
+- A disk that fails at any point leaves each result whole, and the message is true of the folder.
 - Choosing which words with no picture get a curve.
 - Passing the inputs on to the predictions, and writing those out. All five tables are compared with
   the plain version on generated trials. The printed summary and report.html are tried on examples.

@@ -76,6 +76,10 @@ const input_refused: u8 = 1
 const cannot_start: u8 = 2
 const output_lost: u8 = 3
 
+fn write_failure(consequence: Str, cause: io.Error) -> Failure {
+  Failure { exit_code: output_lost, message: "{consequence}: {cause.unquoted()}" }
+}
+
 table Output  | file_name: Str {
   competitors | "competitors.csv"
   activations | "activations.csv"
@@ -138,16 +142,24 @@ fn save_results(options: Options, predictions: [Prediction], lexicon: Lexicon) {
   claim never uses files except [files.read, io.make_folders, io.lock, io.save]
 
   folder = options.out.path()
-  io.make_folders(folder)
+  _lock = {
+    io.make_folders(folder)
 
-  // Two runs that share a folder take turns, so that it doesn't end up with some files from each.
-  _lock = io.lock("{folder}/")
-  refuse_to_overwrite(options.features.path(), folder)
-  refuse_to_overwrite(options.pronunciations.path(), folder)
-  refuse_to_overwrite(options.frequencies.path(), folder)
-  refuse_to_overwrite(options.trials.path(), folder)
+    // Two runs that share a folder take turns, so that it doesn't end up with some files from each.
+    lock = io.lock("{folder}/")
+    refuse_to_overwrite(options.features.path(), folder)
+    refuse_to_overwrite(options.pronunciations.path(), folder)
+    refuse_to_overwrite(options.frequencies.path(), folder)
+    refuse_to_overwrite(options.trials.path(), folder)
+    lock
+  } catch io.Error(e) {
+    fail write_failure("no results were written", e)
+  }
+
   for output in Output.all {
-    io.save(output.path(folder), output.contents(predictions, lexicon))
+    io.save(output.path(folder), output.contents(predictions, lexicon)) catch e {
+      fail write_failure("the results may be incomplete", e)
+    }
   }
 }
 
@@ -161,8 +173,7 @@ fn print_summary(predictions: [Prediction], lexicon: Lexicon) {
 
   io.write_stdout(text) catch e {
     if e.reason is :closed { return }  // The reader has seen enough, as with `| head`.
-    message = "the results were saved, but the summary was lost: {e.unquoted()}"
-    fail Failure { exit_code: output_lost, message }
+    fail write_failure("the results were saved, but the summary was lost", e)
   }
 }
 
@@ -177,10 +188,7 @@ fn run(options: Options) {
 
   settings = options.settings()
   predictions = parallel.map(trials, trial => predict(trial, lexicon, settings))
-  save_results(options, predictions, lexicon) catch io.Error(e) {
-    fail Failure { exit_code: output_lost, message: "the results are incomplete: {e.unquoted()}" }
-  }
-
+  save_results(options, predictions, lexicon)
   print_summary(predictions, lexicon)
 }
 
