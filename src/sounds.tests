@@ -25,3 +25,11 @@ test "a badly defined sound is refused with its line" {
   row = each("p,no,x,,", ",no,x,,", "t s,no,x,,", "ˈt,no,x,,", "t,maybe,x,,", "t,no,,,")
   expect Inventory.read("{features}\n{row}") fails Refusal { line: some(5), .. }
 }
+
+// R's write.csv and pandas' to_csv both add such a column unless they're told not to.
+test "a column of row numbers isn't taken for a feature" {
+  expect Inventory.read(",sound,vowel,kind\n1,r,no,trill\n2,R,no,trill") fails Refusal {
+    line: some(2),
+    message: "column 1 has a value but no name, so name it as a feature or remove it",
+  }
+}
