@@ -33,3 +33,23 @@ test "a column of row numbers isn't taken for a feature" {
     message: "column 1 has a value but no name, so name it as a feature or remove it",
   }
 }
+
+test "a column with no name never changes how two sounds compare" (is_filled: [Bool; 3]) {
+  position = each(0..=5)
+  extra = [Text(each("", " "))] + is_filled.map(filled => Text(if filled { "x" } else { "" }))
+  var text = ""
+  for at, line in features.lines() {
+    var cells = line.split(',').map(cell => Text(cell))
+    cells.insert(position, extra[at])
+    text.add("{cells.join(",")}\n")
+  }
+
+  if is_filled.has(true) {
+    expect Inventory.read(text) fails Refusal { .. }
+    return
+  }
+
+  (padded, plain) = (Inventory.read(text).sounds, Inventory.read(features).sounds)
+  (a, b) = (each(0..3), each(0..3))
+  expect padded[a].contrast(padded[b]) == plain[a].contrast(plain[b])
+}
