@@ -29,7 +29,7 @@ Each file is a UTF-8 table with a header row, separated by commas, semicolons or
 
 | Option | Columns |
 |-|-|
-| `--features` | `sound`, `vowel` (yes or no), and one or more features. Every other column is a feature, left empty where it doesn't apply. |
+| `--features` | `sound`, `vowel` (yes or no), and one or more features. Every other column is a feature, left empty where it doesn't apply. So leave out notes and row numbers. A column that has values but no name is refused. |
 | `--pronunciations` | `word`, and `sounds` with spaces between them. `ˈ` or `'` marks the stressed syllable, as in `k oː ˈn ɛi n`, and without it the first vowel is stressed. |
 | `--frequencies` | `word` and `frequency`, such as a count per million. Between semicolons, write a decimal comma. |
 | `--trials` | `trial`, `target`, `picture2`, `role2`, `picture3`, `role3`, `picture4` and `role4`. |

@@ -49,6 +49,13 @@ pub fn Inventory.read(text: Str) -> Inventory {
 
     var features = List<Text>()
     for column, cell in row.cells {
+      // R and pandas export their row numbers in a column with no name.
+      if sheet.columns[column].is_empty() and not cell.is_empty() {
+        fail row.refusal(
+          "column {column + 1} has a value but no name, so name it as a feature or remove it"
+        )
+      }
+
       if column != symbol_column and column != vowel_column { features.push(cell) }
     }
 
