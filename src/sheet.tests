@@ -10,6 +10,10 @@ test "a spreadsheet's habits are accepted" {
   expect sheet.rows == [Row { line: 3, cells: ["kat", "k a t"] }]
 }
 
+test "spaces around a quoted cell make no difference" {
+  expect Sheet.parse("word, sounds\n\"kat\" , \"k a t\"\n").rows[0].cells == ["kat", "k a t"]
+}
+
 test "an accent matches however it was stored" {
   expect Sheet.parse("word,n\ncafe\u{301},1\n").rows[0].cells[0] == "caf\u{e9}"
 }
