@@ -28,3 +28,33 @@ test "a missing column is refused by name" {
     message: "there is no column called \"sounds\"",
   }
 }
+
+type Piece = letter | digit | comma | semicolon | tab | bar | quote | space | line_break
+
+fn Piece.text(self) -> Text { ["a", "1", ",", ";", "\t", "|", "\"", " ", "\n"][Int(self)] }
+
+type Pieces = List<Piece> where it.size <= 4
+data Cell { pieces: Pieces, is_quoted: Bool, has_space_before: Bool, has_space_after: Bool }
+type Rows = List<[Cell; 3]> where it.size <= 25
+
+fn Cell.value(self) -> Text { @pieces.map(piece => piece.text()).join("") }
+
+fn Cell.written(self, separator: Str) -> Text {
+  var text = @value()
+  if @is_quoted or text.contains(separator) or text.contains("\"") or text.contains("\n") {
+    text = "\"{text.replace("\"", "\"\"")}\""
+  }
+
+  "{if @has_space_before { " " } else { "" }}{text}{if @has_space_after { " " } else { "" }}"
+}
+
+test "a table's cells are read back, however they're separated, quoted and spaced" (rows: Rows) {
+  separator = each(",", ";", "\t")
+  header = each(["a", "b", "c"], ["\"a\"", " \"b\"", " \"c\" "]).join(separator)
+  lines = rows.map(row => row.map(cell => cell.written(separator)).join(separator))
+  sheet = Sheet.parse("{header}\n{lines.join("\n")}")
+
+  expected = rows.map(row => row.map(cell => Text(cell.value().trim())))
+  expect sheet.columns == ["a", "b", "c"]
+  expect sheet.rows.map(row => row.cells) == expected.filter(cells => cells != ["", "", ""])
+}
