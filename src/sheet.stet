@@ -20,9 +20,11 @@ pub fn Row.refusal(self, message: Str) -> Refusal { Refusal { line: @line, messa
 fn cleaned(cell: Str) -> Text { unicode.nfc(unicode.trim(cell)) }
 
 pub fn Sheet.parse(text: Str) -> Sheet {
-  separator = csv.guess_separator(text)
+  // A space beside a quoted cell isn't strict CSV, and would mislead the guess.
+  separator = csv.guess_separator(text.replace(" ", ""))
+  strict = csv.repair(text, separator, csv.Leniency { trim_around_quotes: true })
   {
-    var reader = csv.named_reader(text, separator), rows = List<Row>()
+    var reader = csv.named_reader(strict, separator), rows = List<Row>()
     reader.rename_columns(name => cleaned(name).lower_ascii())
     while reader.next() {
       cells = reader.row.map(cell => cleaned(cell))
