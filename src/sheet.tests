@@ -14,6 +14,17 @@ test "spaces around a quoted cell make no difference" {
   expect Sheet.parse("word, sounds\n\"kat\" , \"k a t\"\n").rows[0].cells == ["kat", "k a t"]
 }
 
+test "notes of several lines aren't taken for a table with another separator" {
+  sheet = Sheet.parse("word;note\nkat;\"een, twee\ndrie, vier\nvijf, zes\nzeven, acht\"\n")
+  expect sheet.columns == ["word", "note"] and sheet.rows.size == 1
+  expect Sheet.parse("a,b,c\n,,\";\n\"\n\";\n\",\";\n\",\";\n\"").rows.size == 2
+}
+
+test "the rows settle a header that has two kinds of separator" {
+  sheet = Sheet.parse("word; \"n\" ;a, b, c, d\nkat;1;x\nrat;2;y\n")
+  expect sheet.columns == ["word", "n", "a, b, c, d"]
+}
+
 test "an accent matches however it was stored" {
   expect Sheet.parse("word,n\ncafe\u{301},1\n").rows[0].cells[0] == "caf\u{e9}"
 }
