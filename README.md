@@ -25,7 +25,7 @@ Open tmp/results/report.html to see the curves. `--help` lists the settings and 
 demo's frequencies are only illustrative, and the defaults weren't fitted to listeners' data.
 
 ## Input
-Each file is a UTF-8 table with a header row, separated by commas, semicolons or tabs.
+Each file is a UTF-8 table with a header row, separated by commas, semicolons, tabs or bars.
 
 | Option | Columns |
 |-|-|

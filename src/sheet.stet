@@ -1,5 +1,5 @@
 // A table as a researcher exports it: a header row, and cells that are separated by commas,
-// semicolons or tabs.
+// semicolons, tabs or bars.
 import csv
 import unicode
 
@@ -19,9 +19,20 @@ pub fn Row.refusal(self, message: Str) -> Refusal { Refusal { line: @line, messa
 // Cells are normalized, so that an accent matches however an editor stored it.
 fn cleaned(cell: Str) -> Text { unicode.nfc(unicode.trim(cell)) }
 
+const separators: List<csv.Separator> = [',', ';', '\t', '|']
+
+// The header decides, unless it has several kinds of separator or goes on past its first line.
+fn separator_of(text: Str) -> csv.Separator {
+  (header, _) = text.cut('\n')
+  present = separators.filter(separator => header.has(separator))
+  if present.size == 1 and header.count("\"") % 2 == 0 { return present[0] }
+
+  // A space beside a quoted cell would mislead the guess.
+  csv.guess_separator(text.replace(" ", ""))
+}
+
 pub fn Sheet.parse(text: Str) -> Sheet {
-  // A space beside a quoted cell isn't strict CSV, and would mislead the guess.
-  separator = csv.guess_separator(text.replace(" ", ""))
+  separator = separator_of(text)
   strict = csv.repair(text, separator, csv.Leniency { trim_around_quotes: true })
   {
     var reader = csv.named_reader(strict, separator), rows = List<Row>()

@@ -60,7 +60,7 @@ fn Cell.written(self, separator: Str) -> Text {
 }
 
 test "a table's cells are read back, however they're separated, quoted and spaced" (rows: Rows) {
-  separator = each(",", ";", "\t")
+  separator = each(",", ";", "\t", "|")
   header = each(["a", "b", "c"], ["\"a\"", " \"b\"", " \"c\" "]).join(separator)
   lines = rows.map(row => row.map(cell => cell.written(separator)).join(separator))
   sheet = Sheet.parse("{header}\n{lines.join("\n")}")
