@@ -46,6 +46,7 @@ fn competitors_of(target: WordId, lexicon: Lexicon, onset_size: OnsetSize) -> Li
       and lexicon.relates(target, found.word, found.relation, onset_size)
   }
 
+  claim result.all_distinct(found => found.word)
   claim every word in 0..lexicon.words.size {
     if word != target and not lexicon.relates(target, word, :unrelated, onset_size) {
       any found in result { found.word == word }
@@ -99,6 +100,13 @@ pub fn predict(trial: Trial, lexicon: Lexicon, settings: Settings) -> Prediction
   claim every word in 0..lexicon.words.size {
     word == trial.target
       or lexicon.relates(trial.target, word, result.relation_of(word), settings.onset_size)
+  }
+
+  claim result.competitors.all_distinct(found => found.word)
+  claim every found in result.competitors {
+    found.word < lexicon.words.size
+      and found.word != trial.target
+      and found.relation is not :unrelated
   }
 
   claim every spoiler: Spoiler {

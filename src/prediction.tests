@@ -1,4 +1,4 @@
-import ./helpers { lexicon_of }
+import ./helpers { id_of, lexicon_of }
 import ./model { Entries, Entry, entry_rows, model_frames, phone_features }
 import ./trials { Picture }
 
@@ -54,4 +54,40 @@ test "rivals are blamed just when the target would be recognized without any" (
   // The model doesn't round, so it can't settle a margin that's smaller than this.
   if margin < -0.0002 { expect blamed.is_empty() }
   if margin > 0.0002 { expect blamed.any(spoiler => spoiler.word == 0) }
+}
+
+type RivalCount = Int where 0 <= it <= 7
+
+test "the unpictured words that peak highest get a curve, and a tie goes by spelling" (
+  unpictured: Entries,
+  pictured: [Entry; 4],
+  rival_count: RivalCount,
+) {
+  entries = unpictured + pictured
+  settings = Settings { ..settings_with(Criterion { lead: 0.2, hold_steps: 2 }, 10), rival_count }
+  lexicon = lexicon_of(entry_rows(entries), phone_features())
+  race = listen(lexicon.words[unpictured.size].pronunciation.sounds, lexicon, settings.network)
+  peaks = List.filled_by(unpictured.size, word => race.curve(word).max() else panic("it has steps"))
+
+  // Each word's place is the number of words that beat it. These are spelled in the list's order.
+  chosen = prediction_for(entries, settings).rivals.map(curve => curve.word)
+  expect chosen.size == min(rival_count, peaks.count(peak => peak > 0))
+  for place, word in chosen {
+    expect place
+      == peaks.count(peak => peak > peaks[word]) + peaks[..word].count(peak => peak == peaks[word])
+  }
+}
+
+test "which of two tied rivals gets a curve doesn't depend on the order of the word list" {
+  pictures: List<Text> = ["kat,k ɑ t,1", "vis,v ɪ s,1", "ei,ɛi,1", "zon,z ɔ n,1"]
+  tied: List<Text> = ["kam,k ɑ m,1", "cam,k ɑ m,1"]
+  lexicon = lexicon_of(pictures + each(tied, tied.reversed()))
+  others = List.filled_by(3, at => Picture { word: at + 1, planned: :unrelated })
+  settings = Settings {
+    ..settings_with(Criterion { lead: 0.2, hold_steps: 2 }, 10),
+    rival_count: 1,
+  }
+
+  prediction = predict(Trial { name: "t", target: 0, others }, lexicon, settings)
+  expect prediction.rivals.map(curve => curve.word) == [id_of(lexicon, "cam")]
 }
