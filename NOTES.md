@@ -7,10 +7,18 @@ SPEC.md is a short brief. These are the choices that its owner is most likely to
   either of them, and its defaults weren't fitted to listeners' data.
 - **What is a shared beginning?** The first two sounds, or all of a word that's shorter than that.
 - **What is a rhyme?** The same sounds from the stressed vowel to the end. A word with no stress
-  mark is stressed on its first vowel.
+  mark is stressed on its first vowel, even a schwa. So without a mark *bedrijf* doesn't rhyme with
+  *vijf*, and a trial that pictures that as unrelated passes as clean. The alternative is to refuse a
+  word with several vowels and no mark.
+- **Does stress tell words apart?** It doesn't, so *kanon* and *canon* are homophones, and neither is
+  recognized. The alternative is to treat a stressed vowel as another sound.
 - **What spoils a trial?** A picture that isn't related to the target as planned, an "unrelated"
   picture that becomes active anyway, or a word with no picture that keeps the target from being
-  recognized. Only relations to the target count, and not those among the other three pictures.
+  recognized. Only relations to the target count, and not those among the other three pictures. So
+  *muur* and *vuur* pass as two unrelated pictures. The alternative is to check all six pairs.
+- **Should a faint word be blamed for an undecided trial?** One that stays within `--tolerance` never
+  is, even a homophone, so with `--excitation 0.001 --lead 0.005` *hart* is undecided and not spoiled.
+  The alternative is to ignore the tolerance for words with no picture, which names many more of them.
 
 ## Rules that must always hold
 1. A word is recognized only after it has held the required lead over every other word for the
@@ -29,7 +37,7 @@ SPEC.md is a short brief. These are the choices that its owner is most likely to
 - Every word in the pronunciation list needs a frequency, which may be 0. Words that only have a
   frequency are ignored. A word, sound or trial that's listed twice is refused.
 - Words, symbols and features are case-sensitive, and column names and roles aren't. Spaces around a
-  cell, and how Unicode stores an accent, make no difference.
+  cell, quoted or not, and how Unicode stores an accent, make no difference.
 - Two symbols may have the same features. They then excite words alike, but still count as different
   sounds for overlap, onsets and rhymes.
 - Being a vowel counts as a feature. A feature that's empty for both sounds isn't compared.
@@ -41,6 +49,9 @@ SPEC.md is a short brief. These are the choices that its owner is most likely to
   a trial keeps all of its steps in memory.
 - Shares of looks have four decimal places. To add up to 1, equally active pictures may differ by 0.0001,
   in favor of the earlier one.
-- Only the first fault in the input is reported.
-- A run replaces the result files in its folder, each one whole. If it's stopped or the disk fails
-  while it writes, some may still be from the run before.
+- Only the first fault in the input is reported. An empty line or row is skipped, but a line of just
+  spaces is refused as a short row. A file that isn't UTF-8 counts as unreadable.
+- A symbolic link inside the `--out` folder may not lead out of it, whether it names an input or a
+  result.
+- A run replaces the result files in its folder, each one whole. If it's stopped or can't save one
+  of them, some may still be from the run before.

@@ -85,8 +85,9 @@ Words crowd one another in a very large list, so lower `--lead` if many trials s
 four cores, 300 trials took 4 s and 100 MB with 40,000 made-up words, and 46 s and 730 MB with 400,000.
 
 ## What's proved, and what's tested
-The proofs begin once a file has been split into cells, take the network's activations as given, and
-end before the results are written out as text. They don't rule out that a run stops with an error.
+The proofs begin once a file has been split into cells, take the network's activations as given
+(with rivals, and without), and end before the results are written out as text. They don't rule out
+that a run stops with an error.
 
 Proved for every input:
 
@@ -97,7 +98,7 @@ Proved for every input:
   first vowel after the mark, or on its first vowel if there's no mark. A pronunciation is refused
   exactly when it has an unknown symbol, no symbols, a second mark, or a mark with no vowel after it.
 - **Competitors.** Two words are called onset competitors, rhymes or homophones exactly when their
-  sounds make them so, and a target's list of competitors has all of those and no others.
+  sounds make them so, and a target's list of competitors has each of those once, and no others.
 - **Curves.** A word has one activation at each step, from rest to the trial's end. Each reported
   curve is that of the word that it names, and all four pictures have one.
 - **Recognition.** The word that's named has held the lead over every other word for the required
@@ -123,10 +124,10 @@ Only tested:
   generated words, which include symbols with the same features. It doesn't depend on the order of
   the word list, or on sounds that haven't arrived. Each step is as exact in a list of 1,801 words as
   in a short one. A target that's played with no rivals follows the same steps.
-- Splitting a file into cells, reading the features' values and the frequencies, and accepting
-  every valid table.
+- Splitting a file into cells, on generated tables. Reading the features' values and the frequencies,
+  and accepting every valid table, on examples.
 - Each option changes the setting that it names, and no other.
 - A disk that fails at any point leaves each result whole, and the message is true of the folder.
-- Choosing which words with no picture get a curve.
+- Choosing which words with no picture get a curve, on generated trials.
 - Passing the inputs on to the predictions, and writing those out. All five tables are compared with
   the plain version on generated trials. The printed summary and report.html are tried on examples.
