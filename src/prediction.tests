@@ -1,5 +1,5 @@
 import ./helpers { id_of, lexicon_of }
-import ./model { Entries, Entry, entry_rows, model_frames, phone_features }
+import ./model { Entries, Entry, Phone, entry_rows, model_frames, phone_features }
 import ./trials { Picture }
 
 type Tenths = Int where 1 <= it <= 7
@@ -32,7 +32,7 @@ fn settings_with(criterion: Criterion, silent_steps: Size) -> Settings {
   }
 }
 
-// One of the unpictured words is the target's homophone, so the trial is always undecided.
+// One of the unpictured words is the target's homophone, so the target is never recognized.
 test "rivals are blamed just when the target would be recognized without any" (
   unpictured: Entries,
   pictured: [Entry; 4],
@@ -44,7 +44,9 @@ test "rivals are blamed just when the target would be recognized without any" (
   criterion = Criterion { lead: Level.units(lead * 100_000), hold_steps }
   settings = Settings { ..settings_with(criterion, silent_steps), tolerance: 0 }
   prediction = prediction_for([target] + unpictured + pictured, settings)
-  expect prediction.outcome is :undecided
+  is_undecided = prediction.outcome is :undecided
+  expect not (prediction.outcome is :recognized(word, _)
+    and (word == prediction.trial.target or prediction.relation_of(word) is :homophone))
 
   // A word that's alone only ever rises, so its last hold is its best.
   alone = model_frames(target.phones, [target], settings.network)
@@ -52,8 +54,17 @@ test "rivals are blamed just when the target would be recognized without any" (
   blamed = prediction.spoilers.filter(spoiler => spoiler.reason is :blocks_recognition)
 
   // The model doesn't round, so it can't settle a margin that's smaller than this.
-  if margin < -0.0002 { expect blamed.is_empty() }
-  if margin > 0.0002 { expect blamed.any(spoiler => spoiler.word == 0) }
+  if margin < -0.0002 or not is_undecided { expect blamed.is_empty() }
+  if margin > 0.0002 and is_undecided { expect blamed.any(spoiler => spoiler.word == 0) }
+}
+
+// The last word is excited as much as the first two, and only they suppress each other.
+test "a word can win while the target and its homophone hold each other down" {
+  entries =
+    [Phone.p_twin, :p_twin, :o, :w, :p].map(phone => Entry { phones: [phone], frequency: 0 })
+  prediction = prediction_for(entries, settings_with(Criterion { lead: 0.1, hold_steps: 0 }, 14))
+  expect prediction.outcome == :recognized(4, 17)
+  expect prediction.spoilers.has(Spoiler { word: 4, reason: :recognized_instead })
 }
 
 type RivalCount = Int where 0 <= it <= 7
