@@ -1,25 +1,5 @@
 # Notes
 
-## Open questions
-SPEC.md is a short brief. These are the choices that its owner is most likely to want another way.
-
-- **Which network?** None is named. This one is in the family of TRACE and Shortlist, but isn't
-  either of them, and its defaults weren't fitted to listeners' data.
-- **What is a shared beginning?** The first two sounds, or all of a word that's shorter than that.
-- **What is a rhyme?** The same sounds from the stressed vowel to the end. A word with no stress
-  mark is stressed on its first vowel, even a schwa. So without a mark *bedrijf* doesn't rhyme with
-  *vijf*, and a trial that pictures that as unrelated passes as clean. The alternative is to refuse a
-  word with several vowels and no mark.
-- **Does stress tell words apart?** It doesn't, so *kanon* and *canon* are homophones, and neither is
-  recognized. The alternative is to treat a stressed vowel as another sound.
-- **What spoils a trial?** A picture that isn't related to the target as planned, an "unrelated"
-  picture that becomes active anyway, or a word with no picture that keeps the target from being
-  recognized. Only relations to the target count, and not those among the other three pictures. So
-  *muur* and *vuur* pass as two unrelated pictures. The alternative is to check all six pairs.
-- **Should a faint word be blamed for an undecided trial?** One that stays within `--tolerance` never
-  is, even a homophone, so with `--excitation 0.001 --lead 0.005` *hart* is undecided and not spoiled.
-  The alternative is to ignore the tolerance for words with no picture, which names many more of them.
-
 ## Rules that must always hold
 1. A word is recognized only after it has held the required lead over every other word for the
    required time, and then at once. If none does, the trial stays undecided.
@@ -32,6 +12,13 @@ SPEC.md is a short brief. These are the choices that its owner is most likely to
 7. My input files are never overwritten, and input that's refused changes no earlier results.
 
 ## Other rules
+- The network is the one in README.md. It's in the family of TRACE and Shortlist, but isn't either.
+- A shared beginning is the first two sounds (`--onset-sounds`), or all of a word that's shorter than
+  that. A rhyme is the same sounds from the stressed vowel to the end.
+- Stress doesn't tell words apart, so *kanon* and *canon* are homophones.
+- Only relations to the target spoil a trial, since only the target is spoken. So *muur* and *vuur*
+  pass as two unrelated pictures.
+- A word that stays within `--tolerance` is never blamed for an undecided trial, even a homophone.
 - A word has one pronunciation. To try a variant, list it under another name, and it then competes.
 - Homophones are separate words that compete, so their trials usually stay undecided.
 - Every word in the pronunciation list needs a frequency, which may be 0. Words that only have a
