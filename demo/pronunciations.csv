@@ -1,7 +1,7 @@
 word,sounds
-kabel,k aː b ə l
-kamer,k aː m ə r
-sabel,s aː b ə l
+kabel,ˈk aː b ə l
+kamer,ˈk aː m ə r
+sabel,ˈs aː b ə l
 kameel,k aː ˈm eː l
 kasteel,k ɑ s ˈt eː l
 kaas,k aː s
@@ -15,8 +15,8 @@ kast,k ɑ s t
 rat,r ɑ t
 mat,m ɑ t
 ham,h ɑ m
-hamster,h ɑ m s t ə r
-hamer,h aː m ə r
+hamster,ˈh ɑ m s t ə r
+hamer,ˈh aː m ə r
 hand,h ɑ n t
 tand,t ɑ n t
 mand,m ɑ n t
@@ -27,24 +27,24 @@ hond,h ɔ n t
 mond,m ɔ n t
 boom,b oː m
 boot,b oː t
-boter,b oː t ə r
+boter,ˈb oː t ə r
 noot,n oː t
 brood,b r oː t
 bel,b ɛ l
 bed,b ɛ t
 pet,p ɛ t
 pen,p ɛ n
-lepel,l eː p ə l
+lepel,ˈl eː p ə l
 leeuw,l eː ʋ
-klepel,k l eː p ə l
-sleutel,s l øː t ə l
-schotel,s x oː t ə l
+klepel,ˈk l eː p ə l
+sleutel,ˈs l øː t ə l
+schotel,ˈs x oː t ə l
 schaap,s x aː p
 schaar,s x aː r
 aap,aː p
-appel,ɑ p ə l
+appel,ˈɑ p ə l
 vis,v ɪ s
-vinger,v ɪ ŋ ə r
+vinger,ˈv ɪ ŋ ə r
 muis,m œy s
 huis,h œy s
 muur,m y r
@@ -58,14 +58,14 @@ klok,k l ɔ k
 klomp,k l ɔ m p
 fiets,f i t s
 konijn,k oː ˈn ɛi n
-koning,k oː n ɪ ŋ
+koning,ˈk oː n ɪ ŋ
 dolfijn,d ɔ l ˈf ɛi n
 trein,t r ɛi n
 ei,ɛi
-eikel,ɛi k ə l
+eikel,ˈɛi k ə l
 touw,t ɑu
 wolk,ʋ ɔ l k
-wortel,ʋ ɔ r t ə l
+wortel,ˈʋ ɔ r t ə l
 jas,j ɑ s
 zon,z ɔ n
 glas,ɣ l ɑ s
