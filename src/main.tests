@@ -298,6 +298,19 @@ test "an unknown sound is refused, and the earlier results stay" with scenarios 
   })
 }
 
+test "a list with no stress marks is refused, and the earlier results stay" with scenarios {
+  with_demo(() => {
+    expect run_command(usual).exit_code == 0
+    before = all_results()
+
+    write_file("words.csv", demo_pronunciations.replace("ˈ", ""))
+    stderr = "heard: words.csv, line 2: \"kabel\" has several vowels and no stress mark, "
+      + "so mark the stress with ˈ or ', or give --assume-first-stress\n"
+    expect run_command(usual) == CommandResult { exit_code: 1, stderr }
+    expect all_results() == before
+  })
+}
+
 test "no result overwrites an input" with scenarios {
   name = each(Output.all).file_name
   input = each("sounds.csv", "words.csv", "counts.csv", "trials.csv")
