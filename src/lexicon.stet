@@ -62,6 +62,13 @@ pub fn Lexicon.read(
       }
   }
 
+  // No word's stress is a guess, whether or not it will be pictured.
+  claim if succeeds {
+    Sheet.parse(text) returns parsed and every id, word in result.words {
+      word.pronunciation.has_certain_stress(parsed.cell(id, "sounds").word_list(), result.inventory)
+    }
+  }
+
   sheet = Sheet.parse(text)
   word_column = sheet.column("word")
   sounds_column = sheet.column("sounds")

@@ -57,6 +57,13 @@ pub spec fn Pronunciation.is_written_as(self, tokens: [[u8]], inventory: Invento
     and if @stressed_vowel is some(at) { at >= mark and inventory.sounds[@sounds[at]].is_vowel }
 }
 
+// No other vowel could be the stressed one: either a mark says which it is, or it's the only vowel.
+pub spec fn Pronunciation.has_certain_stress(self, tokens: [[u8]], inventory: Inventory) -> Bool {
+  tokens.any(token => is_marked(token)) or every at, id in @sounds {
+    id < inventory.sounds.size and if inventory.sounds[id].is_vowel { @stressed_vowel == at }
+  }
+}
+
 // Returns none if the token has no stress mark.
 fn strip_mark(token: Str) -> Str? {
   claim (result is not none) == is_marked(token)
@@ -103,6 +110,7 @@ fn split_symbols(text: Str) -> (List<Text>, Size?) {
 pub fn Pronunciation.read(text: Str, inventory: Inventory) -> Pronunciation {
   claim succeeds == is_pronounceable(text.word_list(), inventory)
   claim if succeeds { result.is_written_as(text.word_list(), inventory) }
+  claim if succeeds { result.has_certain_stress(text.word_list(), inventory) }
 
   // Nothing that's written goes unheard, other than a stress mark.
   claim if succeeds {
