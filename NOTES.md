@@ -10,6 +10,7 @@
 6. The listener doesn't know a sound before it arrives, and the order of my word list changes no
    word's activation.
 7. My input files are never overwritten, and input that's refused changes no earlier results.
+8. Unless I give `--assume-first-stress`, no result rests on a guess about which vowel is stressed.
 
 ## Other rules
 - The network is the one in README.md. It's in the family of TRACE and Shortlist, but isn't either.
@@ -28,6 +29,7 @@
 - Two symbols may have the same features. They then excite words alike, but still count as different
   sounds for overlap, onsets and rhymes.
 - Being a vowel counts as a feature. A feature that's empty for both sounds isn't compared.
+- A word that lacks a stress mark and has an unknown sound is refused for the unknown sound.
 - A word with no vowel rhymes with nothing.
 - A trial's four pictures have to differ. It may have any mix of roles.
 - The first recognition stands, even if it's the wrong word, and the curves go on to the trial's end.

@@ -30,9 +30,15 @@ Each file is a UTF-8 table with a header row, separated by commas, semicolons, t
 | Option | Columns |
 |-|-|
 | `--features` | `sound`, `vowel` (yes or no), and one or more features. Every other column is a feature, left empty where it doesn't apply. So leave out notes and row numbers. A column that has values but no name is refused. |
-| `--pronunciations` | `word`, and `sounds` with spaces between them. `ˈ` or `'` marks the stressed syllable, as in `k oː ˈn ɛi n`, and without it the first vowel is stressed. |
+| `--pronunciations` | `word`, and `sounds` with spaces between them. `ˈ` or `'` marks the stressed syllable, as in `k oː ˈn ɛi n`. |
 | `--frequencies` | `word` and `frequency`, such as a count per million. Between semicolons, write a decimal comma. |
 | `--trials` | `trial`, `target`, `picture2`, `role2`, `picture3`, `role3`, `picture4` and `role4`. |
+
+A word with two or more vowels needs a stress mark, whether or not it's pictured, and is refused
+without one. A vowel is one symbol that the feature table calls a vowel, so the diphthong `ɛi` is one.
+With `--assume-first-stress`, a word with no mark is stressed on its first vowel, and the marks that
+are written still count. Rhymes of words that are stressed later can then be missed: without its
+mark, *konijn* doesn't rhyme with *trein*.
 
 A role is the relation to the target that you plan for that picture:
 
@@ -96,7 +102,10 @@ Proved for every input:
   words and roles.
 - **Pronunciations.** A word has exactly the symbols that are written, in order. It's stressed on the
   first vowel after the mark, or on its first vowel if there's no mark. A pronunciation is refused
-  exactly when it has an unknown symbol, no symbols, a second mark, or a mark with no vowel after it.
+  exactly when it has an unknown symbol, no symbols, a second mark, a mark with no vowel after it,
+  or, unless you give `--assume-first-stress`, two or more vowels and no mark.
+- **Stress.** Unless you give that option, no word's stress is a guess: each has a mark, or at most
+  one vowel.
 - **Competitors.** Two words are called onset competitors, rhymes or homophones exactly when their
   sounds make them so, and a target's list of competitors has each of those once, and no others.
 - **Curves.** A word has one activation at each step, from rest to the trial's end. Each reported

@@ -16,10 +16,10 @@ pub fn demo_lexicon() -> Lexicon {
   )
 }
 
-// Makes a lexicon from rows such as "kat,k ɑ t,50".
+// Makes a lexicon from rows such as "kat,k ɑ t,50", which need no stress marks.
 pub fn lexicon_of(rows: [Text], features: Str = demo_features) -> Lexicon {
   text = "word,sounds,frequency\n" + rows.join("\n")
-  Lexicon.read(text, Inventory.read(features), read_frequencies(text))
+  Lexicon.read(text, Inventory.read(features), read_frequencies(text), assume_first_stress: true)
 }
 
 pub fn id_of(lexicon: Lexicon, spelling: Str) -> WordId {

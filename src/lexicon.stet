@@ -1,5 +1,7 @@
 // The words that the listener knows, from the pronunciation list and the frequency list.
-import ./pronunciation { Malformed, OnsetSize, Pronunciation, Relation, begin_alike, end_alike }
+import ./pronunciation {
+  Malformed, OnsetSize, Pronunciation, Relation, UnmarkedStress, begin_alike, end_alike,
+}
 import ./sheet { Sheet }
 import ./sounds { Inventory, UnknownSound }
 
@@ -46,6 +48,7 @@ pub fn Lexicon.read(
   text: Str,
   take inventory: Inventory,
   frequencies: Map<Text, Frequency>,
+  assume_first_stress: Bool = false,
 ) -> Lexicon {
   // Each row becomes a word, with its own sounds and frequency. So a faulty row is never skipped.
   claim if succeeds {
@@ -62,8 +65,8 @@ pub fn Lexicon.read(
       }
   }
 
-  // No word's stress is a guess, whether or not it will be pictured.
-  claim if succeeds {
+  // Unless a guess was asked for, no word's stress is one, whether or not it will be pictured.
+  claim if succeeds and not assume_first_stress {
     Sheet.parse(text) returns parsed and every id, word in result.words {
       word.pronunciation.has_certain_stress(parsed.cell(id, "sounds").word_list(), result.inventory)
     }
@@ -79,10 +82,13 @@ pub fn Lexicon.read(
     if spelling.is_empty() { fail row.refusal("the word is missing") }
     if by_spelling.has(spelling) { fail row.refusal("\"{spelling}\" is listed twice") }
 
-    pronunciation = Pronunciation.read(row.cells[sounds_column], inventory) catch e {
+    written = row.cells[sounds_column]
+    pronunciation = Pronunciation.read(written, inventory, assume_first_stress) catch e {
       fail row.refusal(match e {
         UnknownSound(unknown) => "unknown sound \"{unknown.symbol}\" in \"{spelling}\""
         Malformed(problem) => "\"{spelling}\" can't be pronounced: {problem.message}"
+        UnmarkedStress(_) => "\"{spelling}\" has several vowels and no stress mark, "
+          + "so mark the stress with ˈ or ', or give --assume-first-stress"
       })
     }
 

@@ -25,6 +25,7 @@ data Options {
   frequencies: cli.File,          // table of word and frequency
   trials: cli.File,               // table of trial, target, picture2, role2, and so on to role4
   out: cli.File,                  // folder for the results
+  assume_first_stress: Bool,      // stress a word that has no stress mark on its first vowel
   lead: Lead = 0.2,               // how far a word must be ahead of all others to be recognized
   hold_ms: Ms = 100,              // how long it must stay that far ahead
   onset_sounds: OnsetSize = 2,    // sounds that make a shared beginning
@@ -178,10 +179,13 @@ fn print_summary(predictions: [Prediction], lexicon: Lexicon) {
 }
 
 fn run(options: Options) {
+  // Only the researcher can ask for stress to be guessed.
+  claim before Lexicon.read(_, _, _, assumes) { assumes == options.assume_first_stress }
+
   inventory = load(options.features.path(), options.features.text(), Inventory.read)
   frequencies = load(options.frequencies.path(), options.frequencies.text(), read_frequencies)
   lexicon = load(options.pronunciations.path(), options.pronunciations.text(), text => {
-    Lexicon.read(text, inventory, frequencies)
+    Lexicon.read(text, inventory, frequencies, options.assume_first_stress)
   })
 
   trials = load(options.trials.path(), options.trials.text(), text => read_trials(text, lexicon))

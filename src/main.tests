@@ -242,6 +242,7 @@ fn defaults_but(change: fn(edit Settings)) -> Settings {
 
 test "each option changes the setting that it names, and no other" {
   expect settings_for("") == defaults
+  expect settings_for("--assume-first-stress") == defaults
   expect settings_for("--lead 0.7") == defaults_but(s => { s.criterion.lead = 0.7 })
   expect settings_for("--hold-ms 70") == defaults_but(s => { s.criterion.hold_steps = 7 })
   expect settings_for("--onset-sounds 7") == defaults_but(s => { s.onset_size = 7 })
@@ -298,16 +299,94 @@ test "an unknown sound is refused, and the earlier results stay" with scenarios 
   })
 }
 
+const needs_mark = "has several vowels and no stress mark, "
+  + "so mark the stress with ˈ or ', or give --assume-first-stress"
+
 test "a list with no stress marks is refused, and the earlier results stay" with scenarios {
   with_demo(() => {
     expect run_command(usual).exit_code == 0
     before = all_results()
 
     write_file("words.csv", demo_pronunciations.replace("ˈ", ""))
-    stderr = "heard: words.csv, line 2: \"kabel\" has several vowels and no stress mark, "
-      + "so mark the stress with ˈ or ', or give --assume-first-stress\n"
+    stderr = "heard: words.csv, line 2: \"kabel\" {needs_mark}\n"
     expect run_command(usual) == CommandResult { exit_code: 1, stderr }
     expect all_results() == before
+  })
+}
+
+test "assuming first stress gives what marking it would, and keeps other marks" with scenarios {
+  with_demo(() => {
+    marked = run_command(usual)
+    before = all_results()
+
+    write_file("words.csv", demo_pronunciations.replace(",ˈ", ","))
+    expect run_command("{usual} --assume-first-stress") == marked
+    expect all_results() == before
+  })
+}
+
+// Runs `trials` on a word list whose rows are like "kat,k ɑ t,50".
+fn run_words(rows: Str, trials: Str, options: Str = "") -> CommandResult {
+  words = "word,sounds,frequency\n{rows}\n"
+  write_file("words.csv", words)
+  write_file("counts.csv", words)
+  write_file("trials.csv", "{trials_header}\n{trials}\n")
+  run_command("{usual} {options}")
+}
+
+const bedrijf_words = "bedrijf,b ə ˈd r ɛi f,50\nvijf,v ɛi f,50\nsok,s ɔ k,10\nmuur,m y r,10"
+const bedrijf_trial = "1,bedrijf,vijf,unrelated,sok,unrelated,muur,unrelated"
+
+const bedrijf_spoiled = "Trial 1, bedrijf: recognized at 180 ms\n"
+  + "  spoiled by vijf: planned as unrelated, but its sounds make it rhyme\n"
+
+test "a word with several vowels needs a mark, whether or not it's pictured" with scenarios {
+  (words, fault) = each(
+    (bedrijf_words.replace("ˈ", ""), "line 2: \"bedrijf\""),
+    (Text("{bedrijf_words}\nkamer,k aː m ə r,80"), "line 6: \"kamer\""),
+  )
+  with_demo(() => {
+    stderr = "heard: words.csv, {fault} {needs_mark}\n"
+    expect run_words(words, bedrijf_trial) == CommandResult { exit_code: 1, stderr }
+  })
+}
+
+test "a word with one vowel, or none, needs no mark" with scenarios {
+  trials = "{bedrijf_trial}\n2,vijf,bedrijf,rhyme,pst,unrelated,muur,unrelated"
+  with_demo(() => {
+    stdout = "{bedrijf_spoiled}Trial 2, vijf: recognized at 180 ms\n"
+    expect run_words("{bedrijf_words}\npst,p s t,1", trials)
+      == CommandResult { exit_code: 0, stdout }
+  })
+}
+
+test "assuming first stress misses the rhyme of a word that's stressed later" with scenarios {
+  with_demo(() => {
+    expect run_words(bedrijf_words.replace("ˈ", ""), bedrijf_trial, "--assume-first-stress")
+      == CommandResult { exit_code: 0, stdout: "Trial 1, bedrijf: recognized at 180 ms\n" }
+  })
+}
+
+test "marked and unmarked words rhyme in one list when first stress is assumed" with scenarios {
+  words = "kabel,k aː b ə l,5\nsabel,s aː b ə l,2\n"
+    + "konijn,k oː ˈn ɛi n,10\ntrein,t r ɛi n,40\nvis,v ɪ s,30\nmuur,m y r,10"
+  trials = "1,kabel,sabel,rhyme,vis,unrelated,muur,unrelated\n"
+    + "2,konijn,trein,unrelated,vis,unrelated,muur,unrelated"
+  with_demo(() => {
+    expect run_words(words, trials, "--assume-first-stress").stdout.lines() == [
+      "Trial 1, kabel: recognized at 300 ms",
+      "Trial 2, konijn: recognized at 290 ms",
+      "  spoiled by trein: planned as unrelated, but its sounds make it rhyme",
+    ]
+  })
+}
+
+test "an unknown sound is what's reported of a word that also lacks a mark" with scenarios {
+  option = each("", "--assume-first-stress")
+  with_demo(() => {
+    stderr = "heard: words.csv, line 6: unknown sound \"ʒ\" in \"garage\"\n"
+    expect run_words("{bedrijf_words}\ngarage,ɣ aː r aː ʒ ə,9", bedrijf_trial, option)
+      == CommandResult { exit_code: 1, stderr }
   })
 }
 
@@ -469,7 +548,7 @@ test "every table agrees with the plain model" (
     write_file("words.csv", words)
     write_file("counts.csv", words)
     write_file("trials.csv", "{trials_header}\nt,w{target},{others.join(",")}")
-    expect run_command("{usual} {unusual_options}").exit_code == 0
+    expect run_command("{usual} {unusual_options} --assume-first-stress").exit_code == 0
     curves = checked_curves(entries, target, unusual)
     check_looks(curves, target, unusual.gaze)
 

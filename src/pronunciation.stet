@@ -11,6 +11,9 @@ pub table Malformed | message: Str {
   stress_on_nothing | "no vowel follows its stress mark"
 }
 
+// A word has several vowels, and nothing says which of them is stressed.
+pub data UnmarkedStress {}
+
 // A token is what stands between two spaces.
 pub spec fn is_marked(token: [u8]) -> Bool { token.starts_with("ˈ") or token.starts_with("'") }
 
@@ -27,6 +30,10 @@ pub spec fn mark_position(tokens: [[u8]]) -> Int {
   symbols_in(tokens[..tokens.find_where(token => is_marked(token)) else 0]).size
 }
 
+pub spec fn names_vowel(symbol: [u8], inventory: Inventory) -> Bool {
+  any sound in inventory.sounds { sound.symbol == symbol and sound.is_vowel }
+}
+
 // There's a symbol, all are known, and any stress mark is the only one and has a vowel after it.
 pub spec fn is_pronounceable(tokens: [[u8]], inventory: Inventory) -> Bool {
   symbols = symbols_in(tokens)
@@ -37,10 +44,14 @@ pub spec fn is_pronounceable(tokens: [[u8]], inventory: Inventory) -> Bool {
     })
     and marks <= 1
     and if marks == 1 {
-      any at in mark_position(tokens)..symbols.size {
-        any sound in inventory.sounds { sound.symbol == symbols[at] and sound.is_vowel }
-      }
+      any at in mark_position(tokens)..symbols.size { names_vowel(symbols[at], inventory) }
     }
+}
+
+// There's no stress mark, and two or more of the symbols are vowels.
+pub spec fn lacks_mark(tokens: [[u8]], inventory: Inventory) -> Bool {
+  not tokens.any(token => is_marked(token))
+    and symbols_in(tokens).count(symbol => names_vowel(symbol, inventory)) >= 2
 }
 
 // It has exactly the sounds that are written, and is stressed on the first vowel after the mark.
@@ -107,10 +118,22 @@ fn split_symbols(text: Str) -> (List<Text>, Size?) {
 
 // Reads symbols that are separated by spaces, such as "k oː ˈn ɛi n". A stress mark may stand alone
 // or be joined to the next symbol.
-pub fn Pronunciation.read(text: Str, inventory: Inventory) -> Pronunciation {
-  claim succeeds == is_pronounceable(text.word_list(), inventory)
+pub fn Pronunciation.read(
+  text: Str,
+  inventory: Inventory,
+  assume_first_stress: Bool = false,
+) -> Pronunciation {
+  claim succeeds
+    == (is_pronounceable(text.word_list(), inventory)
+      and (assume_first_stress or not lacks_mark(text.word_list(), inventory)))
+
+  // Any other fault is reported in preference to a missing mark.
+  claim if fails UnmarkedStress(_) { is_pronounceable(text.word_list(), inventory) }
+
   claim if succeeds { result.is_written_as(text.word_list(), inventory) }
-  claim if succeeds { result.has_certain_stress(text.word_list(), inventory) }
+  claim if succeeds and not assume_first_stress {
+    result.has_certain_stress(text.word_list(), inventory)
+  }
 
   // Nothing that's written goes unheard, other than a stress mark.
   claim if succeeds {
@@ -124,8 +147,14 @@ pub fn Pronunciation.read(text: Str, inventory: Inventory) -> Pronunciation {
   (symbols, marked) = split_symbols(text)
   sounds = inventory.look_up(symbols)
   if sounds.is_empty() { fail Malformed.no_sounds }
-  stressed_vowel = first_vowel(sounds.map(id => inventory.sounds[id].is_vowel), marked else 0)
+  is_vowel = sounds.map(id => inventory.sounds[id].is_vowel)
+  prove is_vowel == symbols_in(text.word_list()).map(symbol => names_vowel(symbol, inventory))
+
+  stressed_vowel = first_vowel(is_vowel, marked else 0)
   if marked is not none and stressed_vowel is none { fail Malformed.stress_on_nothing }
+  if marked is none and not assume_first_stress and is_vowel.count(vowel => vowel) > 1 {
+    fail UnmarkedStress {}
+  }
 
   Pronunciation { sounds, stressed_vowel }
 }

@@ -9,7 +9,7 @@ awk 'BEGIN {
   split("ɪ ɛ ɑ ɔ i u eː oː aː ɛi", vowels, " ")
   print "word,sounds,frequency"
   for (n = 1; n <= 100000; n++) {
-    sounds = ""
+    sounds = "ˈ"
     for (rest = n; rest > 0; rest = int(rest / 160))
       sounds = sounds consonants[rest % 16 + 1] " " vowels[int(rest / 16) % 10 + 1] " "
     print "w" n "," sounds "," int(100000 / n)
