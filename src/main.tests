@@ -548,7 +548,15 @@ test "every table agrees with the plain model" (
     write_file("words.csv", words)
     write_file("counts.csv", words)
     write_file("trials.csv", "{trials_header}\nt,w{target},{others.join(",")}")
-    expect run_command("{usual} {unusual_options} --assume-first-stress").exit_code == 0
+    ended = run_command("{usual} {unusual_options}")
+    if entries.find_where(entry => entry.lacks_mark()) is some(word) {
+      stderr = "heard: words.csv, line {word + 2}: \"w{word}\" {needs_mark}\n"
+      expect ended == CommandResult { exit_code: 1, stderr }
+      expect run_command("{usual} {unusual_options} --assume-first-stress").exit_code == 0
+    } else {
+      expect ended.exit_code == 0
+    }
+
     curves = checked_curves(entries, target, unusual)
     check_looks(curves, target, unusual.gaze)
 
@@ -556,7 +564,7 @@ test "every table agrees with the plain model" (
     for word, entry in entries {
       if word == target { continue }
       role = roles.get(word - target - 1)
-      relation = model_relation(entries[target].phones, entry.phones, unusual.onset_size)
+      relation = model_relation(entries[target], entry, unusual.onset_size)
       if relation is not :unrelated {
         competitors.push("t,w{word},{relation.name},{if role is none { "no" } else { "yes" }}")
       }

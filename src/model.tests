@@ -23,15 +23,31 @@ pub fn phone_features() -> Text {
 }
 
 pub type Phones = List<Phone> where 1 <= it.size <= 5
-pub data Entry { phones: Phones, frequency: u8 }
+
+// `mark` chooses which of the word's vowels, if any, is written with a stress mark.
+pub data Entry { phones: Phones, frequency: u8, mark: u8? = none }
+
 pub type Entries = List<Entry> where it.size <= 6
 
 pub fn spelled(phones: [Phone]) -> List<Text> { phones.map(phone => Text(phone.symbol)) }
 
+fn Entry.vowel_positions(self) -> List<Int> {
+  List.filled_by(@phones.size, at => at).filter(at => @phones[at].features.starts_with("yes"))
+}
+
+fn Entry.marked_position(self) -> Int? {
+  vowels = @vowel_positions()
+  if vowels.is_empty() { none } else { vowels[Int(try @mark) % vowels.size] }
+}
+
+pub fn Entry.lacks_mark(self) -> Bool { @mark is none and @vowel_positions().size >= 2 }
+
 // Entry n is the word wn.
 pub fn entry_rows(entries: [Entry]) -> List<Text> {
   List.filled_by(entries.size, at => {
-    "w{at},{spelled(entries[at].phones).join(" ")},{entries[at].frequency}"
+    var symbols = spelled(entries[at].phones)
+    if entries[at].marked_position() is some(vowel) { symbols.insert(vowel, "ˈ") }
+    "w{at},{symbols.join(" ")},{entries[at].frequency}"
   })
 }
 
@@ -117,15 +133,18 @@ pub fn model_frames(heard: [Phone], entries: [Entry], given: Parameters) -> List
   frames
 }
 
-// The made-up words have no stress marks, so a rhyme starts at the first vowel.
-fn model_rhyme(word: [Phone]) -> [Phone] {
-  word[word.find_where(phone => phone.features.starts_with("yes")) else word.size..]
+// A rhyme starts at the marked vowel. A word that's accepted with no mark has it start at its
+// first.
+fn model_rhyme(word: Entry) -> [Phone] {
+  start = word.marked_position() else word.vowel_positions().first() else word.phones.size
+  word.phones[start..]
 }
 
-pub fn model_relation(a: [Phone], b: [Phone], onset_size: Int) -> Relation {
+pub fn model_relation(first: Entry, second: Entry, onset_size: Int) -> Relation {
+  (a, b) = (first.phones, second.phones)
   if a == b { return :homophone }
   size = min(onset_size, min(a.size, b.size))
-  rhymes = not model_rhyme(a).is_empty() and model_rhyme(a) == model_rhyme(b)
+  rhymes = not model_rhyme(first).is_empty() and model_rhyme(first) == model_rhyme(second)
   if a[..size] == b[..size] {
     return if rhymes { :onset_and_rhyme } else { :onset }
   }
