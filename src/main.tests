@@ -390,6 +390,25 @@ test "an unknown sound is what's reported of a word that also lacks a mark" with
   })
 }
 
+test "a line of spaces and tabs is skipped in each of the four tables" with scenarios {
+  words = "word,sounds,frequency\n{bedrijf_words}\n"
+  with_demo(() => {
+    write_file("sounds.csv", "{demo_features} ")
+    write_file("words.csv", words.replace("\nsok", "\n \t\nsok"))
+    write_file("counts.csv", "  \n{words}")
+    write_file("trials.csv", "{trials_header}\n{bedrijf_trial}\n   \n")
+    expect run_command(usual) == CommandResult { exit_code: 0, stdout: bedrijf_spoiled }
+  })
+}
+
+test "a line of spaces counts for the line numbers in messages" with scenarios {
+  trials = "{bedrijf_trial}\n  \n2,sok,kous,unrelated,vijf,unrelated,muur,unrelated"
+  with_demo(() => {
+    stderr = "heard: trials.csv, line 4: \"kous\" isn't in the pronunciation list\n"
+    expect run_words(bedrijf_words, trials) == CommandResult { exit_code: 1, stderr }
+  })
+}
+
 test "no result overwrites an input" with scenarios {
   name = each(Output.all).file_name
   input = each("sounds.csv", "words.csv", "counts.csv", "trials.csv")

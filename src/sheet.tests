@@ -25,6 +25,12 @@ test "the rows settle a header that has two kinds of separator" {
   expect sheet.columns == ["word", "n", "a, b, c, d"]
 }
 
+test "blank lines have no say in the separator" {
+  blank = each("\n", "\t\n").repeat(each(1, 100_000))
+  expect Sheet.parse("word;n;a,b,c,d\n{blank}kat;1;x\n").separator == ';'
+  expect Sheet.parse("{blank}word;note\nkat;\"a, b\nc, d\ne, f\ng, h\"\n").separator == ';'
+}
+
 test "an accent matches however it was stored" {
   expect Sheet.parse("word,n\ncafe\u{301},1\n").rows[0].cells[0] == "caf\u{e9}"
 }
