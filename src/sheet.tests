@@ -75,3 +75,46 @@ test "a table's cells are read back, however they're separated, quoted and space
   expect sheet.columns == ["a", "b", "c"]
   expect sheet.rows.map(row => row.cells) == expected.filter(cells => cells != ["", "", ""])
 }
+
+table Blank | text: Str {
+  empty     | ""
+  spaces    | "   "
+  tab       | "\t"
+  two_tabs  | "\t\t"
+  mixed     | " \t \t\t "
+}
+
+type Blanks = List<Blank> where it.size <= 3
+
+// Blank lines come before the row, and others are inside its quoted cell.
+data SpacedRow { before: Blanks, inside: Blanks }
+type SpacedRows = List<SpacedRow> where 1 <= it.size <= 4
+
+fn blank_lines(blanks: [Blank]) -> List<Text> { blanks.map(blank => Text(blank.text)) }
+
+test "blank lines change only the line numbers, and stay in a quoted cell" (
+  first: Blanks,
+  rows: SpacedRows,
+  last: Blanks,
+  ends_with_break: Bool,
+) {
+  separator = each(",", ";", "\t", "|")
+  line_break = each("\n", "\r\n")
+  start = each("", "\u{feff}")
+  columns: List<Text> = ["a", each("b", "b;c,d"), "c"]
+
+  var lines = blank_lines(first), expected = List<Row>()
+  lines.push(columns.map(name => "\"{name}\"").join(separator))
+  for row in rows {
+    lines += blank_lines(row.before)
+    note = ([Text("x\"")] + blank_lines(row.inside) + [Text("y")]).join(line_break)
+    expected.push(Row { line: lines.size + 1, cells: ["1", note, "2"] })
+    lines += "1{separator}\"{note.replace("\"", "\"\"")}\"{separator}2".lines()
+      .map(line => Text(line))
+  }
+
+  lines += blank_lines(last)
+  sheet =
+    Sheet.parse("{start}{lines.join(line_break)}{if ends_with_break { line_break } else { "" }}")
+  expect sheet.columns == columns and sheet.rows == expected
+}
