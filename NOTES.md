@@ -11,6 +11,7 @@
    word's activation.
 7. My input files are never overwritten, and input that's refused changes no earlier results.
 8. Unless I give `--assume-first-stress`, no result rests on a guess about which vowel is stressed.
+9. Adding blank lines between a table's rows changes no result.
 
 ## Other rules
 - The network is the one in README.md. It's in the family of TRACE and Shortlist, but isn't either.
@@ -38,8 +39,9 @@
   a trial keeps all of its steps in memory.
 - Shares of looks have four decimal places. To add up to 1, equally active pictures may differ by 0.0001,
   in favor of the earlier one.
-- Only the first fault in the input is reported. An empty line or row is skipped, but a line of just
-  spaces is refused as a short row. A file that isn't UTF-8 counts as unreadable.
+- Only the first fault in the input is reported. A file that isn't UTF-8 counts as unreadable.
+- A row of empty cells is skipped, as is a line of nothing but spaces and tabs, even before the header.
+  Both count for the line numbers in messages. Inside a quoted cell, such a line is part of the cell.
 - A symbolic link inside the `--out` folder may not lead out of it, whether it names an input or a
   result.
 - A run replaces the result files in its folder, each one whole. If it's stopped or can't save one

@@ -25,7 +25,8 @@ Open tmp/results/report.html to see the curves. `--help` lists the settings and 
 demo's frequencies are only illustrative, and the defaults weren't fitted to listeners' data.
 
 ## Input
-Each file is a UTF-8 table with a header row, separated by commas, semicolons, tabs or bars.
+Each file is a UTF-8 table with a header row, separated by commas, semicolons, tabs or bars. A line
+that's empty, or has only spaces and tabs, is skipped.
 
 | Option | Columns |
 |-|-|
@@ -133,8 +134,8 @@ Only tested:
   generated words, which include symbols with the same features. It doesn't depend on the order of
   the word list, or on sounds that haven't arrived. Each step is as exact in a list of 1,801 words as
   in a short one. A target that's played with no rivals follows the same steps.
-- Splitting a file into cells, on generated tables. Reading the features' values and the frequencies,
-  and accepting every valid table, on examples.
+- Splitting a file into cells and skipping its blank lines, on generated tables. Reading the features'
+  values and the frequencies, and accepting every valid table, on examples.
 - Each option changes the setting that it names, and no other.
 - A disk that fails at any point leaves each result whole, and the message is true of the folder.
 - Choosing which words with no picture get a curve, on generated trials.

@@ -19,21 +19,38 @@ pub fn Row.refusal(self, message: Str) -> Refusal { Refusal { line: @line, messa
 // Cells are normalized, so that an accent matches however an editor stored it.
 fn cleaned(cell: Str) -> Text { unicode.nfc(unicode.trim(cell)) }
 
+const blanks = ascii_set(" \t")
+
+// The reader only skips lines that are empty. The line breaks stay, to keep the line numbers.
+fn with_blank_lines_emptied(text: Str) -> Text {
+  var lines = List<Str>(), quotes = 0
+  for line in text.trim_prefix("\u{feff}").split('\n') {
+    is_blank = line.trim_suffix("\r").trim_chars(blanks).is_empty()
+    is_in_quotes = quotes % 2 == 1
+    lines.push(if is_blank and not is_in_quotes { line.trim_chars(blanks) } else { line })
+    quotes += line.count("\"")
+  }
+
+  lines.join("\n")
+}
+
 const separators: List<csv.Separator> = [',', ';', '\t', '|']
 
 // The header decides, unless it has several kinds of separator or goes on past its first line.
 fn separator_of(text: Str) -> csv.Separator {
-  (header, _) = text.cut('\n')
+  lines = text.split('\n').filter(line => line != "" and line != "\r")
+  header = lines.first() else ""
   present = separators.filter(separator => header.has(separator))
   if present.size == 1 and header.count("\"") % 2 == 0 { return present[0] }
 
   // A space beside a quoted cell would mislead the guess.
-  csv.guess_separator(text.replace(" ", ""))
+  csv.guess_separator(lines.join("\n").replace(" ", ""))
 }
 
 pub fn Sheet.parse(text: Str) -> Sheet {
-  separator = separator_of(text)
-  strict = csv.repair(text, separator, csv.Leniency { trim_around_quotes: true })
+  emptied = with_blank_lines_emptied(text)
+  separator = separator_of(emptied)
+  strict = csv.repair(emptied, separator, csv.Leniency { trim_around_quotes: true })
   {
     var reader = csv.named_reader(strict, separator), rows = List<Row>()
     reader.rename_columns(name => cleaned(name).lower_ascii())

@@ -31,6 +31,11 @@ test "blank lines have no say in the separator" {
   expect Sheet.parse("{blank}word;note\nkat;\"a, b\nc, d\ne, f\ng, h\"\n").separator == ';'
 }
 
+test "a line of tabs inside a note doesn't get a table split at the wrong separator" {
+  expect Sheet.parse("word|n|a;b\nkat|a;b|\"a\n\n\t\n;b\"").rows[0].cells
+    == ["kat", "a;b", "a\n\n\t\n;b"]
+}
+
 test "an accent matches however it was stored" {
   expect Sheet.parse("word,n\ncafe\u{301},1\n").rows[0].cells[0] == "caf\u{e9}"
 }
@@ -39,8 +44,18 @@ test "a short row is refused with its line" {
   expect Sheet.parse("word,sounds\nkat,k a t\nrat\n") fails Refusal { line: some(3), .. }
 }
 
+test "a line with more than spaces and tabs isn't taken for a blank one" {
+  line = each("\"\"", " \" \" ", " x ", "\u{a0}", " \r ")
+  expect Sheet.parse("word,sounds\n \n{line}\n") fails Refusal { line: some(3), .. }
+}
+
+test "a fault in the header is refused with its line, after blank lines" {
+  header = each("word,word", "word,Word", "word,\"sounds")
+  expect Sheet.parse(" \n\t\n{header}\n \n") fails Refusal { line: some(3), .. }
+}
+
 test "a missing column is refused by name" {
-  expect Sheet.parse(each("", "word,n\n")).column("sounds") fails Refusal {
+  expect Sheet.parse(each("", " \n\t", "word,n\n")).column("sounds") fails Refusal {
     line: none,
     message: "there is no column called \"sounds\"",
   }
