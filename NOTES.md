@@ -9,9 +9,13 @@
 5. The four pictures' shares of looks add up to 100%, and a more active picture never gets less.
 6. The listener doesn't know a sound before it arrives, and the order of my word list changes no
    word's activation.
-7. My input files are never overwritten, and input that's refused changes no earlier results.
+7. My input files, the spares included, are never overwritten, and input that's refused changes no
+   earlier results.
 8. Unless I give `--assume-first-stress`, no result rests on a guess about which vowel is stressed.
 9. Adding blank lines between a table's rows changes no result.
+10. A trial that's called mended is clean when I run mended.csv with the same lists and settings.
+11. No spare is given out twice or is already in my trials, and only a mended trial's spoiling
+    pictures change.
 
 ## Other rules
 - The network is the one in README.md. It's in the family of TRACE and Shortlist, but isn't either.
@@ -46,3 +50,11 @@
   result.
 - A run replaces the result files in its folder, each one whole. If it's stopped or can't save one
   of them, some may still be from the run before.
+- A spare that isn't in the pronunciation list, or is listed twice, is refused. One that's already in
+  my trials is accepted, but never given out.
+- Spoiled trials are mended in my table's order, each whole or not at all, and never if a word would
+  spoil them with no picture, even a word that's one of my spares.
+- A spoiling picture gets the free spare that suits its role and is nearest in frequency. The ratios
+  are compared exactly, for frequencies of up to 15 digits, so 0 and 0.21 tie as matches for 0.1.
+- mended.csv has every cell that isn't replaced as I wrote it, with its spaces and accents. Blank lines
+  and rows of empty cells are left out. It's written whenever I give `--spares`, and only then.
