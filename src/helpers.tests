@@ -7,6 +7,7 @@ pub const demo_features: Str = embed "../demo/features.csv"
 pub const demo_pronunciations: Str = embed "../demo/pronunciations.csv"
 pub const demo_frequencies: Str = embed "../demo/frequencies.csv"
 pub const demo_trials: Str = embed "../demo/trials.csv"
+pub const demo_spares: Str = embed "../demo/spares.csv"
 
 pub fn demo_lexicon() -> Lexicon {
   Lexicon.read(

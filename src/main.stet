@@ -5,7 +5,7 @@ import parallel
 import printf
 import system
 import ./fit { Level, MismatchWeight }
-import ./lexicon { Lexicon, read_frequencies }
+import ./lexicon { Lexicon, WordId, read_frequencies }
 import ./looks { Focus, Gaze }
 import ./network { Parameters, step_ms }
 import ./prediction { Prediction, Settings, predict }
@@ -14,6 +14,7 @@ import ./recognition { Criterion, Lead }
 import ./report
 import ./sheet { Refusal }
 import ./sounds { Inventory }
+import ./spares { read_spares }
 import ./summary
 import ./tables
 import ./trials { read_trials }
@@ -24,6 +25,7 @@ data Options {
   pronunciations: cli.File,       // table of word and sounds
   frequencies: cli.File,          // table of word and frequency
   trials: cli.File,               // table of trial, target, picture2, role2, and so on to role4
+  spares: cli.File?,              // table of word, for pictures that can replace spoiling ones
   out: cli.File,                  // folder for the results
   assume_first_stress: Bool,      // stress a word that has no stress mark on its first vowel
   lead: Lead = 0.2,               // how far a word must be ahead of all others to be recognized
@@ -138,6 +140,7 @@ fn save_results(options: Options, predictions: [Prediction], lexicon: Lexicon) {
       and io.is_same_file(options.pronunciations.path(), path) returned false
       and io.is_same_file(options.frequencies.path(), path) returned false
       and io.is_same_file(options.trials.path(), path) returned false
+      and if options.spares is some(file) { io.is_same_file(file.path(), path) returned false }
   }
 
   claim never uses files except [files.read, io.make_folders, io.lock, io.save]
@@ -152,6 +155,7 @@ fn save_results(options: Options, predictions: [Prediction], lexicon: Lexicon) {
     refuse_to_overwrite(options.pronunciations.path(), folder)
     refuse_to_overwrite(options.frequencies.path(), folder)
     refuse_to_overwrite(options.trials.path(), folder)
+    if options.spares is some(file) { refuse_to_overwrite(file.path(), folder) }
     lock
   } catch io.Error(e) {
     fail write_failure("no results were written", e)
@@ -182,6 +186,9 @@ fn run(options: Options) {
   // Only the researcher can ask for stress to be guessed.
   claim before Lexicon.read(_, _, _, assumes) { assumes == options.assume_first_stress }
 
+  // Spares that are refused change no earlier results.
+  claim before save_results(_, _, _) { options.spares is none or read_spares returned _ }
+
   inventory = load(options.features.path(), options.features.text(), Inventory.read)
   frequencies = load(options.frequencies.path(), options.frequencies.text(), read_frequencies)
   lexicon = load(options.pronunciations.path(), options.pronunciations.text(), text => {
@@ -189,6 +196,10 @@ fn run(options: Options) {
   })
 
   trials = load(options.trials.path(), options.trials.text(), text => read_trials(text, lexicon))
+  _spares: List<WordId> = match options.spares {
+    some(file) => load(file.path(), file.text(), text => read_spares(text, lexicon))
+    none => []
+  }
 
   settings = options.settings()
   predictions = parallel.map(trials, trial => predict(trial, lexicon, settings))

@@ -4,7 +4,7 @@ import server/scenarios {
   CommandResult, check_concurrent, main_host, read_file, run_command, write_file,
 }
 import ./helpers {
-  demo_features, demo_frequencies, demo_pronunciations, demo_trials, trials_header,
+  demo_features, demo_frequencies, demo_pronunciations, demo_spares, demo_trials, trials_header,
 }
 import ./model {
   Entries, Entry, entry_rows, model_frames, model_reasons, model_relation, model_winner,
@@ -14,6 +14,7 @@ import ./pronunciation { Relation }
 
 const lists = "--features sounds.csv --pronunciations words.csv --frequencies counts.csv"
 const usual = "{lists} --trials trials.csv --out results"
+const with_spares = "{usual} --spares spares.csv"
 
 fn with_demo(scene: fn()) {
   scenarios.run(
@@ -24,6 +25,7 @@ fn with_demo(scene: fn()) {
       ("words.csv", demo_pronunciations),
       ("counts.csv", demo_frequencies),
       ("trials.csv", demo_trials),
+      ("spares.csv", demo_spares),
       ("one.csv", "{trials_header}\nk,klok,sok,rhyme,muur,unrelated,vaas,unrelated\n"),
     ],
     scene,
@@ -419,6 +421,30 @@ test "no result overwrites an input" with scenarios {
     expect run_command(usual.replace(input, name).replace("results", "."))
       == CommandResult { exit_code: 2, stderr }
     expect read_file(name) == contents
+  })
+}
+
+test "no result overwrites the spares" with scenarios {
+  name = each(Output.all).file_name
+  with_demo(() => {
+    write_file(name, demo_spares)
+    stderr = "heard: the result {name} would overwrite an input, so choose another --out\n"
+    expect run_command("{lists} --trials trials.csv --spares {name} --out .")
+      == CommandResult { exit_code: 2, stderr }
+    expect read_file(name) == demo_spares
+  })
+}
+
+test "a faulty spare is refused, and the earlier results stay" with scenarios {
+  (word, fault) = each(("giraf", "isn't in the pronunciation list"), ("zon", "is listed twice"))
+  with_demo(() => {
+    expect run_command(with_spares).exit_code == 0
+    before = all_results()
+
+    write_file("spares.csv", "word\nzon\n{word}\n")
+    stderr = "heard: spares.csv, line 3: \"{word}\" {fault}\n"
+    expect run_command("{with_spares} --decay 0.5") == CommandResult { exit_code: 1, stderr }
+    expect all_results() == before
   })
 }
 

@@ -37,7 +37,7 @@ pub fn Trial.intends(self, word: WordId) -> Bool {
   word == @target or (@planned(word) is some(role) and role is not :unrelated)
 }
 
-fn word_in(row: Row, column: Size, lexicon: Lexicon) -> WordId {
+pub fn word_in(row: Row, column: Size, lexicon: Lexicon) -> WordId {
   lexicon.find(row.cells[column])
     else fail row.refusal("\"{row.cells[column]}\" isn't in the pronunciation list")
 }

@@ -1,0 +1,7 @@
+word
+dolfijn
+deur
+zon
+bel
+huis
+glas
