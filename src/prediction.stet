@@ -5,7 +5,9 @@ import ./looks { Gaze, Share, are_looks_for, looks_over_time }
 import ./network { Parameters, Race, listen, listen_alone }
 import ./pronunciation { OnsetSize, Relation }
 import ./recognition { Criterion, Outcome, is_right_outcome, outcome_of }
-import ./spoilers { Spoiler, spoilers_of_outcome, spoiling_pictures }
+import ./spoilers {
+  Spoiler, first_obstacle, spoilers_of_outcome, spoiling_pictures, spoils_unpictured,
+}
 import ./trials { Trial }
 
 pub data Settings {
@@ -26,6 +28,7 @@ pub data Prediction {
   word_steps: Size,  // how long the spoken word lasts
   outcome: Outcome,
   spoilers: List<Spoiler>,
+  obstacle: WordId?,  // the first of the spoilers that would spoil the trial even with no picture
   competitors: List<Competitor>,
   pictured: List<Curve>,     // in the trial's order, with the target first
   rivals: List<Curve>,       // words with no picture, strongest first
@@ -117,6 +120,14 @@ pub fn predict(trial: Trial, lexicon: Lexicon, settings: Settings) -> Prediction
         ))
   }
 
+  claim result.obstacle
+    == result.spoilers.first_where(spoiler => {
+      spoils_unpictured(
+        spoiler.word, trial.target, played, result.outcome, unopposed, settings.criterion,
+        settings.tolerance,
+      )
+    })?.word
+
   // A clean trial's results never show a picture competing in a way that wasn't planned.
   claim if result.spoilers.is_empty() {
     every at, picture in trial.others {
@@ -144,6 +155,9 @@ pub fn predict(trial: Trial, lexicon: Lexicon, settings: Settings) -> Prediction
     trial,
     word_steps: heard.size * settings.network.sound_steps,
     outcome,
+    obstacle: first_obstacle(
+      spoilers, trial.target, race, outcome, alone, settings.criterion, settings.tolerance,
+    ),
     spoilers,
     competitors: competitors_of(trial.target, lexicon, settings.onset_size),
     looks: looks_over_time(pictured.map(curve => curve.activations), settings.gaze),

@@ -76,31 +76,30 @@ pub fn spoiling_pictures(
   spoilers
 }
 
-// The word has no picture, and denies the target its lead during its last chance to hold it.
+// The word denies the target its lead during its last chance to hold it.
 pub spec fn blocks(
   word: WordId,
-  trial: Trial,
+  target: WordId,
   race: Race,
   criterion: Criterion,
   tolerance: Level,
 ) -> Bool {
   end = race.frames.size
-  not trial.shows(word) and any step in max(end - 1 - criterion.hold_steps, 0)..end {
+  word != target and any step in max(end - 1 - criterion.hold_steps, 0)..end {
     race.activation(word, step) > tolerance.units
-      and race.activation(trial.target, step) - race.activation(word, step) < criterion.lead.units
+      and race.activation(target, step) - race.activation(word, step) < criterion.lead.units
   }
 }
 
-fn blockers(trial: Trial, race: Race, criterion: Criterion, tolerance: Level) -> List<WordId> {
+fn blockers(target: WordId, race: Race, criterion: Criterion, tolerance: Level) -> List<WordId> {
   claim every word: WordId {
-    result.has(word) == blocks(word, trial, race, criterion, tolerance)
+    result.has(word) == blocks(word, target, race, criterion, tolerance)
   }
 
   claim result.all_distinct(word => word)
 
-  pictured = trial.pictured()
-  curve = race.curve(trial.target)
-  target = curve.last_items(criterion.hold_steps + 1)
+  curve = race.curve(target)
+  ending = curve.last_items(criterion.hold_steps + 1)
   frames = race.frames.last_items(criterion.hold_steps + 1)
 
   var words = List<WordId>()
@@ -108,12 +107,12 @@ fn blockers(trial: Trial, race: Race, criterion: Criterion, tolerance: Level) ->
     invariant every other: WordId {
       words.has(other)
         == (race.contenders[..column].has(other)
-          and blocks(other, trial, race, criterion, tolerance))
+          and blocks(other, target, race, criterion, tolerance))
     }
 
-    if pictured.has(word) { continue }
+    if word == target { continue }
     for step, frame in frames {
-      if frame[column] > tolerance and target[step] - frame[column] < criterion.lead {
+      if frame[column] > tolerance and ending[step] - frame[column] < criterion.lead {
         words.push(word)
         break
       }
@@ -140,7 +139,8 @@ pub spec fn Spoiler.changed_outcome(
       and every picture in trial.others { picture.word != @word or picture.planned is :unrelated }
     :blocks_recognition => outcome is :undecided
       and alone is not :undecided
-      and blocks(@word, trial, race, criterion, tolerance)
+      and not trial.shows(@word)
+      and blocks(@word, trial.target, race, criterion, tolerance)
     :wrong_relation | :active_distractor => false
   }
 }
@@ -169,7 +169,50 @@ pub fn spoilers_of_outcome(
     :recognized(word, _) if trial.intends(word) => []
     :recognized(word, _) => [Spoiler { word, reason: :recognized_instead }]
     :undecided if alone is :undecided => []
-    :undecided => blockers(trial, race, criterion, tolerance)
+    :undecided => blockers(trial.target, race, criterion, tolerance)
+      .filter(word => not trial.pictured().has(word))
       .map(word => { Spoiler { word, reason: :blocks_recognition } })
   }
+}
+
+// The word is blamed for the outcome of any trial with this target in which it has no picture.
+pub spec fn spoils_unpictured(
+  word: WordId,
+  target: WordId,
+  race: Race,
+  outcome: Outcome,
+  alone: Outcome,
+  criterion: Criterion,
+  tolerance: Level,
+) -> Bool {
+  match outcome {
+    :recognized(winner, _) => word == winner and word != target
+    :undecided => alone is not :undecided and blocks(word, target, race, criterion, tolerance)
+  }
+}
+
+// Returns the first of a trial's spoilers that spoils it even with no picture. Pictures have no
+// effect on the race, so replacing them can't get rid of such a word.
+pub fn first_obstacle(
+  spoilers: [Spoiler],
+  target: WordId,
+  race: Race,
+  outcome: Outcome,
+  alone: Outcome,
+  criterion: Criterion,
+  tolerance: Level,
+) -> WordId? {
+  claim result
+    == spoilers.first_where(spoiler => {
+      spoils_unpictured(spoiler.word, target, race, outcome, alone, criterion, tolerance)
+    })?.word
+
+  obstacles: List<WordId> = match outcome {
+    :recognized(word, _) if word == target => []
+    :recognized(word, _) => [word]
+    :undecided if alone is :undecided => []
+    :undecided => blockers(target, race, criterion, tolerance)
+  }
+
+  spoilers.first_where(spoiler => obstacles.has(spoiler.word))?.word
 }

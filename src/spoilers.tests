@@ -66,9 +66,38 @@ test "an unpictured word is blamed for an undecided trial if it was too close at
 test "each close word is found, even if the hold outlasts the trial and the target was never excited" {
   race = Race([6, 1, 5, 4], frames_of("3000 0909"))
   criterion = Criterion { lead: 0.2, hold_steps: 50 }
-  expect blockers(trial_with(sound_plan), race, criterion, 0.1) == [6, 4]
+  spoilers =
+    spoilers_of_outcome(trial_with(sound_plan), race, :undecided, :recognized(0, 1), criterion, 0.1)
+  expect spoilers.map(spoiler => spoiler.word) == [6, 4]
 }
 
 test "it isn't blamed if it was far enough behind, had faded or was too faint to compete" {
   expect outcome_spoilers(:undecided, each("55003 55003", "55005 55000 55000", "10001")).is_empty()
+}
+
+// Rat and vis are pictured in the wrong roles, and kam in its own.
+fn obstacle_in(outcome: Outcome, frames: Str, alone: Outcome = :recognized(0, 1)) -> WordId? {
+  roles: List<Relation> = [:onset, :onset, :rhyme]
+  race = race_of(frames)
+  criterion = Criterion { lead: 0.2, hold_steps: 1 }
+  spoilers = picture_spoilers(roles, frames)
+    + spoilers_of_outcome(trial_with(roles), race, outcome, alone, criterion, 0.1)
+  first_obstacle(spoilers, 0, race, outcome, alone, criterion, 0.1)
+}
+
+test "a winner is an obstacle if it has no picture, or would lose it" {
+  word = each(2, 3, 4)
+  expect obstacle_in(:recognized(word, 0), "00000") == word
+  expect obstacle_in(:recognized(each(0, 1), 0), "00000") is none
+}
+
+test "the first spoiler that's too close to the target is the obstacle" {
+  expect obstacle_in(:undecided, "55005") == 4
+  expect obstacle_in(:undecided, "55055") == 3
+  expect obstacle_in(:undecided, "55555") == 2
+}
+
+test "there's no obstacle if only a picture that stays is too close, or the target fails alone" {
+  expect obstacle_in(:undecided, "55333") is none
+  expect obstacle_in(:undecided, "55555", alone: :undecided) is none
 }
