@@ -196,13 +196,13 @@ fn run(options: Options) {
   })
 
   trials = load(options.trials.path(), options.trials.text(), text => read_trials(text, lexicon))
-  _spares: List<WordId> = match options.spares {
+  spares: List<WordId> = match options.spares {
     some(file) => load(file.path(), file.text(), text => read_spares(text, lexicon))
     none => []
   }
 
   settings = options.settings()
-  predictions = parallel.map(trials, trial => predict(trial, lexicon, settings))
+  predictions = parallel.map(trials, trial => predict(trial, lexicon, settings, spares))
   save_results(options, predictions, lexicon)
   print_summary(predictions, lexicon)
 }

@@ -64,6 +64,21 @@ pub fn Race.peaks(self) -> List<Level> {
   peaks
 }
 
+pub spec fn Race.goes_above(self, word: WordId, level: Level) -> Bool {
+  any step in 0..@frames.size { @activation(word, step) > level.units }
+}
+
+pub fn Race.words_above(self, level: Level) -> Set<WordId> {
+  claim every word: WordId { result.has(word) == @goes_above(word, level) }
+
+  var words = Set<WordId>()
+  for column, peak in @peaks() {
+    if peak > level { words.add(@contenders[column]) }
+  }
+
+  words
+}
+
 // `inputs` has the word's excitation, in millionths, at each point where `Speech.fits` gives a fit.
 type Unit { sounds: List<SoundId>, inputs: List<Size> }
 

@@ -5,10 +5,11 @@ import ./looks { Gaze, Share, are_looks_for, looks_over_time }
 import ./network { Parameters, Race, listen, listen_alone }
 import ./pronunciation { OnsetSize, Relation }
 import ./recognition { Criterion, Outcome, is_right_outcome, outcome_of }
+import ./spares { stand_ins_for, suits_role }
 import ./spoilers {
   Spoiler, first_obstacle, spoilers_of_outcome, spoiling_pictures, spoils_unpictured,
 }
-import ./trials { Trial }
+import ./trials { Picture, Trial }
 
 pub data Settings {
   onset_size: OnsetSize,
@@ -29,6 +30,7 @@ pub data Prediction {
   outcome: Outcome,
   spoilers: List<Spoiler>,
   obstacle: WordId?,  // the first of the spoilers that would spoil the trial even with no picture
+  stand_ins: List<Picture>,  // the spares that suit a role, if replacing pictures could help
   competitors: List<Competitor>,
   pictured: List<Curve>,     // in the trial's order, with the target first
   rivals: List<Curve>,       // words with no picture, strongest first
@@ -80,7 +82,12 @@ fn strongest_rivals(race: Race, trial: Trial, lexicon: Lexicon, count: Size) -> 
   rivals.first_items(count).map(((word, _)) => word)
 }
 
-pub fn predict(trial: Trial, lexicon: Lexicon, settings: Settings) -> Prediction {
+pub fn predict(
+  trial: Trial,
+  lexicon: Lexicon,
+  settings: Settings,
+  spares: [WordId] = [],
+) -> Prediction {
   spec played = listen(lexicon.words[trial.target].pronunciation.sounds, lexicon, settings.network)
   spec unopposed =
     outcome_of(listen_alone(trial.target, lexicon, settings.network), settings.criterion)
@@ -128,6 +135,16 @@ pub fn predict(trial: Trial, lexicon: Lexicon, settings: Settings) -> Prediction
       )
     })?.word
 
+  claim every picture: Picture {
+    result.stand_ins.has(picture)
+      == (not result.spoilers.is_empty()
+        and result.obstacle is none
+        and spares.has(picture.word)
+        and suits_role(
+          picture, trial.target, played, lexicon, settings.onset_size, settings.tolerance,
+        ))
+  }
+
   // A clean trial's results never show a picture competing in a way that wasn't planned.
   claim if result.spoilers.is_empty() {
     every at, picture in trial.others {
@@ -149,16 +166,26 @@ pub fn predict(trial: Trial, lexicon: Lexicon, settings: Settings) -> Prediction
   alone = outcome_of(listen_alone(trial.target, lexicon, settings.network), settings.criterion)
   spoilers = spoiling_pictures(trial, race, lexicon, settings.onset_size, settings.tolerance)
     + spoilers_of_outcome(trial, race, outcome, alone, settings.criterion, settings.tolerance)
+
+  // The spares are judged here, while the race is at hand, since it's too large to keep.
+  obstacle = first_obstacle(
+    spoilers, trial.target, race, outcome, alone, settings.criterion, settings.tolerance,
+  )
+  stand_ins: List<Picture> = if spoilers.is_empty() or obstacle is not none {
+    []
+  } else {
+    stand_ins_for(spares, trial.target, race, lexicon, settings.onset_size, settings.tolerance)
+  }
+
   pictured = trial.pictured().map(word => Curve { word, activations: race.curve(word) })
   rivals = strongest_rivals(race, trial, lexicon, settings.rival_count)
   Prediction {
     trial,
     word_steps: heard.size * settings.network.sound_steps,
     outcome,
-    obstacle: first_obstacle(
-      spoilers, trial.target, race, outcome, alone, settings.criterion, settings.tolerance,
-    ),
     spoilers,
+    obstacle,
+    stand_ins,
     competitors: competitors_of(trial.target, lexicon, settings.onset_size),
     looks: looks_over_time(pictured.map(curve => curve.activations), settings.gaze),
     pictured,
