@@ -7,6 +7,7 @@ import system
 import ./fit { Level, MismatchWeight }
 import ./lexicon { Lexicon, WordId, read_frequencies }
 import ./looks { Focus, Gaze }
+import ./mending { Mending, mend }
 import ./network { Parameters, step_ms }
 import ./prediction { Prediction, Settings, predict }
 import ./pronunciation { OnsetSize }
@@ -168,13 +169,19 @@ fn save_results(options: Options, predictions: [Prediction], lexicon: Lexicon) {
   }
 }
 
-fn print_summary(predictions: [Prediction], lexicon: Lexicon) {
+fn print_summary(predictions: [Prediction], mendings: List<Mending>?, lexicon: Lexicon) {
   var text = ""
-  for prediction in predictions {
-    lines = [summary.headline(prediction, lexicon)]
-      + summary.warnings(prediction, lexicon).map(warning => "  {warning}")
+  for at, prediction in predictions {
+    var details = summary.warnings(prediction, lexicon)
+    if mendings is some(all) {
+      details += summary.advice(all[at], prediction.trial, lexicon)
+    }
+
+    lines = [summary.headline(prediction, lexicon)] + details.map(detail => "  {detail}")
     for line in lines { text.add("{printf.replace_control_chars(line)}\n") }
   }
+
+  if mendings is some(all) { text.add("{summary.tally(all)}\n") }
 
   io.write_stdout(text) catch e {
     if e.reason is :closed { return }  // The reader has seen enough, as with `| head`.
@@ -203,8 +210,9 @@ fn run(options: Options) {
 
   settings = options.settings()
   predictions = parallel.map(trials, trial => predict(trial, lexicon, settings, spares))
+  mendings = options.spares.map(_ => mend(predictions, lexicon))
   save_results(options, predictions, lexicon)
-  print_summary(predictions, lexicon)
+  print_summary(predictions, mendings, lexicon)
 }
 
 fn main() -> u8 {

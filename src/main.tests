@@ -411,6 +411,148 @@ test "a line of spaces counts for the line numbers in messages" with scenarios {
   })
 }
 
+const demo_mended: List<Text> = [
+  "Trial 1, kabel: recognized at 430 ms",
+  "Trial 2, hamster: recognized at 450 ms",
+  "Trial 3, klok: recognized at 480 ms",
+  "Trial 4, konijn: recognized at 510 ms",
+  "  spoiled by trein: planned as unrelated, but its sounds make it rhyme",
+  "  replace trein with zon",
+  "Trial 5, boom: recognized at 390 ms",
+  "  spoiled by bed: planned as unrelated, but it sounds close enough to draw looks",
+  "  replace bed with huis",
+  "Trial 6, hart: undecided",
+  "  spoiled by hard: not pictured, but it keeps the target from being recognized",
+  "  not mended: hard spoils it even with no picture",
+  "Mended 2 of 3 spoiled trials",
+]
+
+// Deur is nearer to bed than huis is, but a later trial has it. So is bel, but it would draw looks.
+test "the demo's spares mend two of its three spoiled trials" with scenarios {
+  with_demo(() => {
+    expect run_command(with_spares)
+      == CommandResult { exit_code: 0, stdout: "{demo_mended.join("\n")}\n" }
+  })
+}
+
+// Runs these trials of the demo's words, and returns the lines that are printed.
+fn run_mending(trials: [Text], spares: Str, options: Str = "") -> List<Text> {
+  write_file("trials.csv", "{trials_header}\n{trials.join("\n")}\n")
+  write_file("spares.csv", "word\n{spares.replace(" ", "\n")}")
+  ended = run_command("{with_spares} {options}")
+  expect ended.exit_code == 0
+  ended.stdout.lines().map(line => Text(line))
+}
+
+fn advice_in(lines: [Text]) -> List<Text> {
+  lines.filter(line => line.starts_with("  ") and not line.starts_with("  spoiled by"))
+}
+
+test "a trial is mended whole, or else leaves its spares to later ones" with scenarios {
+  trials: List<Text> = [
+    "1,kaas,laars,rhyme,kam,onset,fiets,unrelated",
+    "2,vaas,vis,rhyme,deur,unrelated,pen,unrelated",
+    "3,klok,kabel,onset,muur,unrelated,stoel,rhyme",
+    "4,hart,harp,onset,hard,unrelated,touw,unrelated",
+  ]
+  with_demo(() => {
+    expect run_mending(trials, "haas klepel klomp sok zon") == [
+      "Trial 1, kaas: recognized at 420 ms",
+      "  spoiled by laars: planned as rhyme, but its sounds make it unrelated",
+      "  spoiled by kam: planned as onset, but its sounds make it unrelated",
+      "  not mended: no spare can replace kam",
+      "Trial 2, vaas: recognized at 310 ms",
+      "  spoiled by vis: planned as rhyme, but its sounds make it unrelated",
+      "  replace vis with haas",
+      "Trial 3, klok: recognized at 480 ms",
+      "  spoiled by kabel: planned as onset, but its sounds make it unrelated",
+      "  spoiled by stoel: planned as rhyme, but its sounds make it unrelated",
+      "  replace kabel with klomp",
+      "  replace stoel with sok",
+      "Trial 4, hart: undecided",
+      "  spoiled by hard: planned as unrelated, but its sounds make it homophone",
+      "  not mended: hard spoils it even with no picture",
+      "Mended 2 of 4 spoiled trials",
+    ]
+  })
+}
+
+// Konijn and mand are both a factor of 2 from kabel.
+test "each trial gets the nearest spare that's left, and a tie goes to the first" with scenarios {
+  trials: List<Text> = [
+    "1,sabel,kabel,unrelated,vis,unrelated,muur,unrelated",
+    "2,sabel,kabel,unrelated,fiets,unrelated,deur,unrelated",
+    "3,sabel,kabel,unrelated,touw,unrelated,pen,unrelated",
+  ]
+  (spares, last) = each(("konijn pet tand mand", "konijn"), ("mand pet tand konijn", "mand"))
+  with_demo(() => {
+    var expected = List<Text>()
+    for at, spare in ["tand", "pet", last] {
+      expected += [
+        "Trial {at + 1}, sabel: recognized at 300 ms",
+        "  spoiled by kabel: planned as unrelated, but its sounds make it rhyme",
+        "  replace kabel with {spare}",
+      ]
+    }
+
+    expect run_mending(trials, spares) == expected + [Text("Mended 3 of 3 spoiled trials")]
+  })
+}
+
+test "spares are judged under the run's settings" with scenarios {
+  trials: List<Text> = [
+    "1,kat,kast,onset,vis,rhyme,muur,unrelated",
+    "2,boom,boot,onset,hond,onset,jas,unrelated",
+  ]
+  with_demo(() => {
+    expect run_mending(trials, "bed kam rat", "--onset-sounds 1") == [
+      "Trial 1, kat: recognized at 410 ms",
+      "  spoiled by vis: planned as rhyme, but its sounds make it unrelated",
+      "  replace vis with rat",
+      "Trial 2, boom: recognized at 390 ms",
+      "  spoiled by hond: planned as onset, but its sounds make it unrelated",
+      "  replace hond with bed",
+      "Mended 2 of 2 spoiled trials",
+    ]
+  })
+}
+
+test "two pictures of one trial don't get the same spare" with scenarios {
+  trial = "1,kaas,haas,unrelated,vaas,unrelated,fiets,unrelated"
+  with_demo(() => {
+    expect advice_in(run_mending([trial], "zon")) == ["  not mended: no spare can replace vaas"]
+    expect advice_in(run_mending([trial], "zon pen"))
+      == ["  replace haas with pen", "  replace vaas with zon"]
+  })
+}
+
+test "a picture that was replaced isn't free for another trial" with scenarios {
+  trials: List<Text> = [
+    "1,konijn,koning,onset,trein,unrelated,appel,unrelated",
+    "2,boom,boot,onset,bed,unrelated,jas,unrelated",
+  ]
+  with_demo(() => {
+    expect advice_in(run_mending(trials, "trein konijn zon"))
+      == ["  replace trein with zon", "  not mended: no spare can replace bed"]
+  })
+}
+
+test "an obstacle is named before a lack of spares, even if it's a spare itself" with scenarios {
+  with_demo(() => {
+    lines = run_mending(["1,hart,vis,homophone,pen,onset,touw,unrelated"], each("", "hard harp"))
+    expect advice_in(lines) == ["  not mended: hard spoils it even with no picture"]
+    expect lines.last() == "Mended 0 of 1 spoiled trials"
+  })
+}
+
+test "the last line is there even with no spares and nothing to mend" with scenarios {
+  with_demo(() => {
+    expect run_mending(["1,kabel,kamer,onset,sabel,rhyme,vis,unrelated"], "")
+      == ["Trial 1, kabel: recognized at 430 ms", "Mended 0 of 0 spoiled trials"]
+    expect run_mending([], "zon") == ["Mended 0 of 0 spoiled trials"]
+  })
+}
+
 test "no result overwrites an input" with scenarios {
   name = each(Output.all).file_name
   input = each("sounds.csv", "words.csv", "counts.csv", "trials.csv")

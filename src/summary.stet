@@ -1,8 +1,10 @@
 // A few plain lines about each trial, for the terminal and the report.
 import ./lexicon { Lexicon }
+import ./mending { Mending }
 import ./network { step_ms }
 import ./prediction { Prediction }
 import ./spoilers { Spoiler }
+import ./trials { Trial }
 
 fn explain(spoiler: Spoiler, prediction: Prediction) -> Text {
   match spoiler.reason {
@@ -32,4 +34,29 @@ pub fn warnings(prediction: Prediction, lexicon: Lexicon) -> List<Text> {
   prediction.spoilers.map(
     spoiler => "spoiled by {lexicon.spelling(spoiler.word)}: {explain(spoiler, prediction)}"
   )
+}
+
+// Returns a line for each replacement, or one that says why the trial wasn't mended.
+pub fn advice(mending: Mending, planned: Trial, lexicon: Lexicon) -> List<Text> {
+  match mending {
+    :not_needed => []
+    :obstructed(word) => ["not mended: {lexicon.spelling(word)} spoils it even with no picture"]
+    :no_spare(word) => ["not mended: no spare can replace {lexicon.spelling(word)}"]
+    :mended(trial) => {
+      var lines = List<Text>()
+      for at, picture in planned.others {
+        spare = trial.others[at].word
+        if spare == picture.word { continue }
+        lines.push("replace {lexicon.spelling(picture.word)} with {lexicon.spelling(spare)}")
+      }
+
+      lines
+    }
+  }
+}
+
+pub fn tally(mendings: [Mending]) -> Text {
+  mended = mendings.count(mending => mending is :mended(_))
+  spoiled = mendings.count(mending => mending is not :not_needed)
+  "Mended {mended} of {spoiled} spoiled trials"
 }
