@@ -95,14 +95,19 @@ table Output  | file_name: Str {
 
 fn Output.path(self, folder: Path) -> Path { "{folder}/{@file_name}" }
 
-fn Output.contents(self, predictions: [Prediction], lexicon: Lexicon) -> Text {
+fn Output.contents(
+  self,
+  predictions: [Prediction],
+  mendings: List<Mending>?,
+  lexicon: Lexicon,
+) -> Text {
   match self {
     :competitors => tables.competitors(predictions, lexicon)
     :activations => tables.activations(predictions, lexicon)
     :recognition => tables.recognition(predictions, lexicon)
     :looks => tables.looks(predictions, lexicon)
     :spoilers => tables.spoilers(predictions, lexicon)
-    :report => report.page(predictions, lexicon)
+    :report => report.page(predictions, mendings, lexicon)
   }
 }
 
@@ -134,7 +139,12 @@ fn refuse_to_overwrite(input: Path, folder: Path) {
   }
 }
 
-fn save_results(options: Options, predictions: [Prediction], lexicon: Lexicon) {
+fn save_results(
+  options: Options,
+  predictions: [Prediction],
+  mendings: List<Mending>?,
+  lexicon: Lexicon,
+) {
   // A file is only saved where none of the inputs was found.
   claim before io.save(path, _, _) {
     io.is_same_file(options.features.path(), path) returned false
@@ -163,7 +173,7 @@ fn save_results(options: Options, predictions: [Prediction], lexicon: Lexicon) {
   }
 
   for output in Output.all {
-    io.save(output.path(folder), output.contents(predictions, lexicon)) catch e {
+    io.save(output.path(folder), output.contents(predictions, mendings, lexicon)) catch e {
       fail write_failure("the results may be incomplete", e)
     }
   }
@@ -194,7 +204,7 @@ fn run(options: Options) {
   claim before Lexicon.read(_, _, _, assumes) { assumes == options.assume_first_stress }
 
   // Spares that are refused change no earlier results.
-  claim before save_results(_, _, _) { options.spares is none or read_spares returned _ }
+  claim before save_results(_, _, _, _) { options.spares is none or read_spares returned _ }
 
   inventory = load(options.features.path(), options.features.text(), Inventory.read)
   frequencies = load(options.frequencies.path(), options.frequencies.text(), read_frequencies)
@@ -211,14 +221,14 @@ fn run(options: Options) {
   settings = options.settings()
   predictions = parallel.map(trials, trial => predict(trial, lexicon, settings, spares))
   mendings = options.spares.map(_ => mend(predictions, lexicon))
-  save_results(options, predictions, lexicon)
+  save_results(options, predictions, mendings, lexicon)
   print_summary(predictions, mendings, lexicon)
 }
 
 fn main() -> u8 {
   // Nothing on disk changes until all four inputs have been accepted.
   claim never uses files except [files.read, save_results]
-  claim before save_results(_, _, _) {
+  claim before save_results(_, _, _, _) {
     Inventory.read returned _
       and read_frequencies returned _
       and Lexicon.read returned _

@@ -435,6 +435,33 @@ test "the demo's spares mend two of its three spoiled trials" with scenarios {
   })
 }
 
+test "spares add their lines to the report, and change nothing else in the results" with scenarios {
+  with_demo(() => {
+    expect run_command(usual).exit_code == 0
+    before = all_results()
+
+    expect run_command(with_spares).exit_code == 0
+    report = before[5]
+      .replace("make it rhyme</p>", "make it rhyme</p><p>replace trein with zon</p>")
+      .replace("draw looks</p>", "draw looks</p><p>replace bed with huis</p>")
+      .replace(
+        "recognized</p>",
+        "recognized</p><p>not mended: hard spoils it even with no picture</p>",
+      )
+      .replace("</html>", "<p>Mended 2 of 3 spoiled trials</p></html>")
+    expect all_results() == before[..5] + [report]
+  })
+}
+
+test "an odd spare does no harm to the report or the terminal" with scenarios {
+  with_demo(() => {
+    write_file("spares.csv", "word\n<b>\u{1b}\n")
+    ended = run_words("{bedrijf_words}\n<b>\u{1b},k ɑ t,1", bedrijf_trial, "--spares spares.csv")
+    expect ended.stdout.contains("replace vijf with <b>") and not ended.stdout.contains("\u{1b}")
+    expect result_file("report.html").contains("<p>replace vijf with &lt;b&gt;")
+  })
+}
+
 // Runs these trials of the demo's words, and returns the lines that are printed.
 fn run_mending(trials: [Text], spares: Str, options: Str = "") -> List<Text> {
   write_file("trials.csv", "{trials_header}\n{trials.join("\n")}\n")

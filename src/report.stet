@@ -1,6 +1,7 @@
 // A page that charts each trial's activations and looks, to see at a glance what the tables hold.
 import markup
 import ./lexicon { Lexicon }
+import ./mending { Mending }
 import ./network { step_ms }
 import ./prediction { Prediction }
 import ./summary
@@ -72,7 +73,7 @@ fn chart(title: Str, series: [Series], marks: [Mark], last_step: Int) -> Html {
   "<svg viewBox='0 0 480 290' role='img' aria-label='{title}'><text x='{left}' y='16' class='title'>{title}</text>{parts}</svg>"
 }
 
-fn section(prediction: Prediction, lexicon: Lexicon) -> Html {
+fn section(prediction: Prediction, advice: [Text], lexicon: Lexicon) -> Html {
   var activations = List<Series>(), looks = List<Series>()
   for at, role in prediction.trial.roles() {
     curve = prediction.pictured[at]
@@ -105,6 +106,8 @@ fn section(prediction: Prediction, lexicon: Lexicon) -> Html {
     warnings.push("<p class='spoiled'>{warning}</p>")
   }
 
+  for line in advice { warnings.push("<p>{line}</p>") }
+
   last_step = prediction.looks.size - 1
   """
     <section><h2>{summary.headline(prediction, lexicon)}</h2>{warnings}<ul>{legend}</ul>
@@ -115,8 +118,15 @@ fn section(prediction: Prediction, lexicon: Lexicon) -> Html {
     """
 }
 
-pub fn page(predictions: [Prediction], lexicon: Lexicon) -> Text {
-  sections: List<Html> = predictions.map(prediction => section(prediction, lexicon))
+// `mendings` is none if no spares were given.
+pub fn page(predictions: [Prediction], mendings: List<Mending>?, lexicon: Lexicon) -> Text {
+  var sections = List<Html>()
+  for at, prediction in predictions {
+    advice = mendings.map(all => summary.advice(all[at], prediction.trial, lexicon)) else []
+    sections.push(section(prediction, advice, lexicon))
+  }
+
+  if mendings is some(all) { sections.push("<p>{summary.tally(all)}</p>") }
   html: Html = """
     <!doctype html><html lang='en'><meta charset='utf-8'><title>Words competing while heard</title>
     {style}<h1>Words competing while heard</h1>
