@@ -25,6 +25,11 @@ test "the rows settle a header that has two kinds of separator" {
   expect sheet.columns == ["word", "n", "a, b, c, d"]
 }
 
+test "separators inside a quoted heading have no say" {
+  expect Sheet.parse("Trial,Target,\"\t\t;\"\n").columns == ["trial", "target", ";"]
+  expect Sheet.parse("\r\n\"a;b;\nc;d\",word\n\"x;y\nz;w\",kat\n").separator == ','
+}
+
 test "blank lines have no say in the separator" {
   blank = each("\n", "\t\n").repeat(each(1, 100_000))
   expect Sheet.parse("word;n;a,b,c,d\n{blank}kat;1;x\n").separator == ';'
@@ -132,4 +137,36 @@ test "blank lines change only the line numbers, and stay in a quoted cell" (
   sheet =
     Sheet.parse("{start}{lines.join(line_break)}{if ends_with_break { line_break } else { "" }}")
   expect sheet.columns == columns and sheet.rows == expected
+}
+
+test "a table is written back with commas, and with its capitals, spaces and accents" {
+  text = "\u{feff}Word; My Note;\r\n\r\nkat;\" 1,5 \"\"x\"\"\";\r\n;;\r\nrat; Cafe\u{301};=1\r\n"
+  var sheet = Sheet.parse(text, verbatim: true)
+  sheet.set(1, "word", "a,b")
+  expect sheet.comma_separated()
+    == "Word, My Note,\nkat,\" 1,5 \"\"x\"\"\",\n\"a,b\", Cafe\u{301},=1\n"
+}
+
+type LongPieces = List<Piece> where it.size <= 30
+type Notes = List<LongPieces> where it.size <= 4
+
+fn Sheet.all_cells(self) -> List<List<Text>> { [@headings] + @rows.map(row => row.cells) }
+
+test "a table that's written back reads the same, whatever its own column holds" (
+  heading: LongPieces,
+  notes: Notes,
+) {
+  var cells: List<List<Text>> = [["Trial", "Target", heading.map(piece => piece.text()).join("")]]
+  for note in notes {
+    cells.push(["1", "kat", note.map(piece => piece.text()).join("")])
+  }
+
+  sheet = Sheet {
+    headings: cells[0],
+    columns: [],
+    rows: cells[1..].map(row => Row { line: 0, cells: row }),
+    separator: ';',
+  }
+
+  expect Sheet.parse(sheet.comma_separated(), verbatim: true).all_cells() == cells
 }
