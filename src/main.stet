@@ -13,7 +13,7 @@ import ./prediction { Prediction, Settings, predict }
 import ./pronunciation { OnsetSize }
 import ./recognition { Criterion, Lead }
 import ./report
-import ./sheet { Refusal }
+import ./sheet { Refusal, Sheet }
 import ./sounds { Inventory }
 import ./spares { read_spares }
 import ./summary
@@ -91,23 +91,34 @@ table Output  | file_name: Str {
   looks       | "looks.csv"
   spoilers    | "spoilers.csv"
   report      | "report.html"
+  mended      | "mended.csv"
 }
 
 fn Output.path(self, folder: Path) -> Path { "{folder}/{@file_name}" }
 
-fn Output.contents(
-  self,
-  predictions: [Prediction],
-  mendings: List<Mending>?,
+fn Options.outputs(self) -> List<Output> {
+  Output.all.filter(output => output is not :mended or @spares is not none)
+}
+
+data Results {
   lexicon: Lexicon,
-) -> Text {
-  match self {
-    :competitors => tables.competitors(predictions, lexicon)
-    :activations => tables.activations(predictions, lexicon)
-    :recognition => tables.recognition(predictions, lexicon)
-    :looks => tables.looks(predictions, lexicon)
-    :spoilers => tables.spoilers(predictions, lexicon)
-    :report => report.page(predictions, mendings, lexicon)
+  plan: Sheet,  // the table of trials, as it's written
+  predictions: List<Prediction>,
+  mendings: List<Mending>?,  // none if no spares were given
+}
+
+fn Results.contents(self, output: Output) -> Text {
+  match output {
+    :competitors => tables.competitors(@predictions, @lexicon)
+    :activations => tables.activations(@predictions, @lexicon)
+    :recognition => tables.recognition(@predictions, @lexicon)
+    :looks => tables.looks(@predictions, @lexicon)
+    :spoilers => tables.spoilers(@predictions, @lexicon)
+    :report => report.page(@predictions, @mendings, @lexicon)
+    :mended => {
+      mendings = @mendings else panic("only a run with spares has this result")
+      tables.mended(@plan, @predictions, mendings, @lexicon)
+    }
   }
 }
 
@@ -122,13 +133,13 @@ fn load<T: Owned>(path: Path, name: Str, parse: fn(Str) -> T fails Refusal) -> T
   }
 }
 
-fn refuse_to_overwrite(input: Path, folder: Path) {
+fn refuse_to_overwrite(input: Path, outputs: [Output], folder: Path) {
   claim if succeeds {
-    every output: Output { io.is_same_file(input, output.path(folder)) returned false }
+    every output in outputs { io.is_same_file(input, output.path(folder)) returned false }
   }
 
-  for at, output in Output.all {
-    invariant every done in Output.all[..at] {
+  for at, output in outputs {
+    invariant every done in outputs[..at] {
       io.is_same_file(input, done.path(folder)) returned false
     }
 
@@ -139,12 +150,7 @@ fn refuse_to_overwrite(input: Path, folder: Path) {
   }
 }
 
-fn save_results(
-  options: Options,
-  predictions: [Prediction],
-  mendings: List<Mending>?,
-  lexicon: Lexicon,
-) {
+fn save_results(options: Options, results: Results) {
   // A file is only saved where none of the inputs was found.
   claim before io.save(path, _, _) {
     io.is_same_file(options.features.path(), path) returned false
@@ -157,29 +163,31 @@ fn save_results(
   claim never uses files except [files.read, io.make_folders, io.lock, io.save]
 
   folder = options.out.path()
+  outputs = options.outputs()
   _lock = {
     io.make_folders(folder)
 
     // Two runs that share a folder take turns, so that it doesn't end up with some files from each.
     lock = io.lock("{folder}/")
-    refuse_to_overwrite(options.features.path(), folder)
-    refuse_to_overwrite(options.pronunciations.path(), folder)
-    refuse_to_overwrite(options.frequencies.path(), folder)
-    refuse_to_overwrite(options.trials.path(), folder)
-    if options.spares is some(file) { refuse_to_overwrite(file.path(), folder) }
+    refuse_to_overwrite(options.features.path(), outputs, folder)
+    refuse_to_overwrite(options.pronunciations.path(), outputs, folder)
+    refuse_to_overwrite(options.frequencies.path(), outputs, folder)
+    refuse_to_overwrite(options.trials.path(), outputs, folder)
+    if options.spares is some(file) { refuse_to_overwrite(file.path(), outputs, folder) }
     lock
   } catch io.Error(e) {
     fail write_failure("no results were written", e)
   }
 
-  for output in Output.all {
-    io.save(output.path(folder), output.contents(predictions, mendings, lexicon)) catch e {
+  for output in outputs {
+    io.save(output.path(folder), results.contents(output)) catch e {
       fail write_failure("the results may be incomplete", e)
     }
   }
 }
 
-fn print_summary(predictions: [Prediction], mendings: List<Mending>?, lexicon: Lexicon) {
+fn print_summary(results: Results) {
+  Results { lexicon, predictions, mendings, .. } = results
   var text = ""
   for at, prediction in predictions {
     var details = summary.warnings(prediction, lexicon)
@@ -204,7 +212,7 @@ fn run(options: Options) {
   claim before Lexicon.read(_, _, _, assumes) { assumes == options.assume_first_stress }
 
   // Spares that are refused change no earlier results.
-  claim before save_results(_, _, _, _) { options.spares is none or read_spares returned _ }
+  claim before save_results(_, _) { options.spares is none or read_spares returned _ }
 
   inventory = load(options.features.path(), options.features.text(), Inventory.read)
   frequencies = load(options.frequencies.path(), options.frequencies.text(), read_frequencies)
@@ -212,7 +220,10 @@ fn run(options: Options) {
     Lexicon.read(text, inventory, frequencies, options.assume_first_stress)
   })
 
-  trials = load(options.trials.path(), options.trials.text(), text => read_trials(text, lexicon))
+  (trials, plan) = load(options.trials.path(), options.trials.text(), text => {
+    (read_trials(text, lexicon), Sheet.parse(text, verbatim: true))
+  })
+
   spares: List<WordId> = match options.spares {
     some(file) => load(file.path(), file.text(), text => read_spares(text, lexicon))
     none => []
@@ -221,14 +232,15 @@ fn run(options: Options) {
   settings = options.settings()
   predictions = parallel.map(trials, trial => predict(trial, lexicon, settings, spares))
   mendings = options.spares.map(_ => mend(predictions, lexicon))
-  save_results(options, predictions, mendings, lexicon)
-  print_summary(predictions, mendings, lexicon)
+  results = Results { lexicon, plan, predictions, mendings }
+  save_results(options, results)
+  print_summary(results)
 }
 
 fn main() -> u8 {
   // Nothing on disk changes until all four inputs have been accepted.
   claim never uses files except [files.read, save_results]
-  claim before save_results(_, _, _, _) {
+  claim before save_results(_, _) {
     Inventory.read returned _
       and read_frequencies returned _
       and Lexicon.read returned _

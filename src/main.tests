@@ -34,7 +34,18 @@ fn with_demo(scene: fn()) {
 
 fn result_file(name: Str) -> Text { read_file("results/{name}") else panic("{name} was written") }
 
-fn all_results() -> List<Text> { Output.all.map(output => result_file(output.file_name)) }
+const usual_outputs: List<Output> = [
+  :competitors,
+  :activations,
+  :recognition,
+  :looks,
+  :spoilers,
+  :report,
+]
+
+fn all_results(outputs: [Output] = usual_outputs) -> List<Text> {
+  outputs.map(output => result_file(output.file_name))
+}
 
 // Returns a result table's lines, without its header.
 fn lines_of(name: Str) -> List<Text> { result_file(name).lines()[1..].map(line => Text(line)) }
@@ -453,6 +464,51 @@ test "spares add their lines to the report, and change nothing else in the resul
   })
 }
 
+test "mended.csv can be run as it is, but not so that it would be overwritten" with scenarios {
+  again = "{lists} --trials results/mended.csv --out results"
+  with_demo(() => {
+    expect run_command(usual).exit_code == 0
+    expect read_file("results/mended.csv") is none
+
+    expect run_command(with_spares).exit_code == 0
+    mended = demo_trials.replace("trein", "zon").replace("bed", "huis")
+    expect result_file("mended.csv") == mended
+
+    expect run_command(again).stdout.lines() == [
+      "Trial 1, kabel: recognized at 430 ms",
+      "Trial 2, hamster: recognized at 450 ms",
+      "Trial 3, klok: recognized at 480 ms",
+      "Trial 4, konijn: recognized at 510 ms",
+      "Trial 5, boom: recognized at 390 ms",
+      "Trial 6, hart: undecided",
+      "  spoiled by hard: not pictured, but it keeps the target from being recognized",
+    ]
+
+    stderr = "heard: the result mended.csv would overwrite an input, so choose another --out\n"
+    expect run_command("{again} --spares spares.csv") == CommandResult { exit_code: 2, stderr }
+    expect result_file("mended.csv") == mended
+  })
+}
+
+test "mended.csv keeps the researcher's own columns, order and capitals" with scenarios {
+  lines: List<Text> = [
+    "Condition;Picture4;Role4;Trial;Target;picture2;role2;picture3;role3;Note",
+    "Both;fiets;Unrelated;b;kaas;laars;RHYME;kam;onset;laars",
+    "",
+    ";;;;;;;;;",
+    "Both;stoel;Rhyme;a;klok;kabel;onset; muur;unrelated;\"stoel, 1,5\n\nkabel\"",
+  ]
+  with_demo(() => {
+    write_file("trials.csv", lines.join("\r\n"))
+    write_file("spares.csv", "word\nhaas\nklomp\nsok\n")
+    expect run_command(with_spares).stdout.ends_with("Mended 1 of 2 spoiled trials\n")
+    expect result_file("mended.csv")
+      == "Condition,Picture4,Role4,Trial,Target,picture2,role2,picture3,role3,Note\n"
+        + "Both,fiets,Unrelated,b,kaas,laars,RHYME,kam,onset,laars\n"
+        + "Both,sok,Rhyme,a,klok,klomp,onset, muur,unrelated,\"stoel, 1,5\n\nkabel\"\n"
+  })
+}
+
 test "an odd spare does no harm to the report or the terminal" with scenarios {
   with_demo(() => {
     write_file("spares.csv", "word\n<b>\u{1b}\n")
@@ -581,7 +637,7 @@ test "the last line is there even with no spares and nothing to mend" with scena
 }
 
 test "no result overwrites an input" with scenarios {
-  name = each(Output.all).file_name
+  name = each(usual_outputs).file_name
   input = each("sounds.csv", "words.csv", "counts.csv", "trials.csv")
   with_demo(() => {
     contents = read_file(input) else panic("the demo has this file")
@@ -593,14 +649,16 @@ test "no result overwrites an input" with scenarios {
   })
 }
 
-test "no result overwrites the spares" with scenarios {
+test "with spares, no result overwrites them or any other input" with scenarios {
   name = each(Output.all).file_name
+  input = each("sounds.csv", "words.csv", "counts.csv", "trials.csv", "spares.csv")
   with_demo(() => {
-    write_file(name, demo_spares)
+    contents = read_file(input) else panic("the demo has this file")
+    write_file(name, contents)
     stderr = "heard: the result {name} would overwrite an input, so choose another --out\n"
-    expect run_command("{lists} --trials trials.csv --spares {name} --out .")
+    expect run_command(with_spares.replace(input, name).replace("results", "."))
       == CommandResult { exit_code: 2, stderr }
-    expect read_file(name) == demo_spares
+    expect read_file(name) == contents
   })
 }
 
@@ -608,12 +666,12 @@ test "a faulty spare is refused, and the earlier results stay" with scenarios {
   (word, fault) = each(("giraf", "isn't in the pronunciation list"), ("zon", "is listed twice"))
   with_demo(() => {
     expect run_command(with_spares).exit_code == 0
-    before = all_results()
+    before = all_results(Output.all)
 
     write_file("spares.csv", "word\nzon\n{word}\n")
     stderr = "heard: spares.csv, line 3: \"{word}\" {fault}\n"
     expect run_command("{with_spares} --decay 0.5") == CommandResult { exit_code: 1, stderr }
-    expect all_results() == before
+    expect all_results(Output.all) == before
   })
 }
 
@@ -660,7 +718,7 @@ test "wherever the disk fails, what's said of the results is true" with scenario
   with_demo(() => {
     expect run_command(line).exit_code == 0
     wanted = all_results()
-    for output in Output.all { write_file("results/{output.file_name}", "earlier") }
+    for output in usual_outputs { write_file("results/{output.file_name}", "earlier") }
 
     main_host().edit_disk(disk => { disk.failing_changes = [failing_change] })
     ended = run_command(line)

@@ -1,8 +1,10 @@
 // The result tables. Each has one observation to a row, as statistics programs expect.
 import csv
 import ./lexicon { Lexicon }
+import ./mending { Mending }
 import ./network { step_ms }
 import ./prediction { Prediction }
+import ./sheet { Sheet }
 
 fn table_with(columns: [Text]) -> csv.Writer {
   var writer = csv.Writer.for_programs(',', line_ending: :lf)
@@ -100,4 +102,23 @@ pub fn spoilers(predictions: [Prediction], lexicon: Lexicon) -> Text {
   }
 
   out.take_text()
+}
+
+// Returns the researcher's own table of trials, `plan`, with the replacements put in.
+pub fn mended(
+  plan: Sheet,
+  predictions: [Prediction],
+  mendings: [Mending],
+  lexicon: Lexicon,
+) -> Text {
+  var sheet = copy plan
+  for row, mending in mendings {
+    :mended(trial) = mending else continue
+    for at, picture in trial.others {
+      if picture == predictions[row].trial.others[at] { continue }
+      sheet.set(row, "picture{at + 2}", lexicon.spelling(picture.word))
+    }
+  }
+
+  sheet.comma_separated()
 }
