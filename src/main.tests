@@ -713,16 +713,17 @@ test "a folder that can't be used isn't said to hold incomplete results" with sc
 }
 
 test "wherever the disk fails, what's said of the results is true" with scenarios {
-  failing_change = each(0..45)
-  line = "{lists} --trials one.csv --out results --silence-ms 200 --rivals 0"
+  (option, outputs) = each(("", usual_outputs), ("--spares spares.csv", copy Output.all[..]))
+  failing_change = each(0..52)
+  line = "{lists} --trials one.csv --out results --silence-ms 200 --rivals 0 {option}"
   with_demo(() => {
     expect run_command(line).exit_code == 0
-    wanted = all_results()
-    for output in usual_outputs { write_file("results/{output.file_name}", "earlier") }
+    wanted = all_results(outputs)
+    for output in outputs { write_file("results/{output.file_name}", "earlier") }
 
     main_host().edit_disk(disk => { disk.failing_changes = [failing_change] })
     ended = run_command(line)
-    found = all_results()
+    found = all_results(outputs)
     for at, contents in found { expect contents == wanted[at] or contents == "earlier" }
 
     if ended.exit_code == 0 {
@@ -736,7 +737,7 @@ test "wherever the disk fails, what's said of the results is true" with scenario
 
     // The failures that are tried reach from the first change to beyond the last.
     if failing_change == 0 { expect ended.stderr.contains("no results were written") }
-    if failing_change == 44 { expect ended.exit_code == 0 }
+    if failing_change == 51 { expect ended.exit_code == 0 }
   })
 }
 
