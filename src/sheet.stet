@@ -94,8 +94,6 @@ pub fn Sheet.column(self, name: Str) -> Size {
 }
 
 pub fn Sheet.set(edit self, row: Size, column_name: Str, cell: Str) {
-  require @columns.any(name => name == column_name)
-
   column = @columns.find_where(name => name == column_name) else panic("the table has this column")
   @rows[row].cells[column] = cell
 }
