@@ -238,7 +238,8 @@ fn run(options: Options) {
 }
 
 fn main() -> u8 {
-  // Nothing on disk changes until all four inputs have been accepted.
+  // Nothing on disk changes until the four required inputs have been accepted. `run` has the
+  // claim for the spares.
   claim never uses files except [files.read, save_results]
   claim before save_results(_, _) {
     Inventory.read returned _

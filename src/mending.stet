@@ -1,7 +1,10 @@
 // Replaces the pictures that spoil a trial with spares.
 import ./lexicon { Lexicon, WordId }
 import ./matching { nearest }
-import ./prediction { Prediction }
+import ./network { listen, listen_alone }
+import ./prediction { Prediction, Settings, predict }
+import ./recognition { outcome_of }
+import ./spoilers { spoils_unpictured }
 import ./trials { Picture, Trial }
 
 // What became of a planned trial.
@@ -56,6 +59,26 @@ fn mend_trial(prediction: Prediction, taken: Set<WordId>, lexicon: Lexicon) -> M
   :mended(Trial { ..prediction.trial, others })
 }
 
+spec fn has_all_of(words: Set<WordId>, trial: Trial) -> Bool {
+  words.has(trial.target) and every picture in trial.others { words.has(picture.word) }
+}
+
+// A word that's new to a trial isn't in any planned trial, or in any other mended one.
+spec fn shares_no_spare(mendings: [Mending], predictions: [Prediction]) -> Bool {
+  mendings.size <= predictions.size and every at, mending in mendings {
+    if mending is :mended(trial) {
+      every place, picture in trial.others {
+        if picture != predictions[at].trial.others[place] {
+          (every prediction in predictions { not prediction.trial.shows(picture.word) })
+            and every other in 0..mendings.size {
+              not (other != at and mendings[other] is :mended(rival) and rival.shows(picture.word))
+            }
+        }
+      }
+    }
+  }
+}
+
 // Returns what became of each trial. An earlier one has the first pick of the spares.
 pub fn mend(predictions: [Prediction], lexicon: Lexicon) -> List<Mending> {
   claim result.size == predictions.size
@@ -64,25 +87,90 @@ pub fn mend(predictions: [Prediction], lexicon: Lexicon) -> List<Mending> {
       and if mending is :mended(trial) { mends(trial, predictions[at]) }
   }
 
-  // A word that's new to a trial isn't in any planned trial, or in any other mended one.
-  claim every at, mending in result {
-    if mending is :mended(trial) {
-      every place, picture in trial.others {
-        picture == predictions[at].trial.others[place] or every other, prediction in predictions {
-          not prediction.trial.shows(picture.word)
-            and not (other != at and result[other] is :mended(rival) and rival.shows(picture.word))
-        }
-      }
-    }
-  }
+  claim shares_no_spare(result, predictions)
 
   var taken = Set<WordId>(), mendings = List<Mending>()
-  for prediction in predictions { taken.extend(prediction.trial.pictured()) }
-  for prediction in predictions {
+  for at, prediction in predictions {
+    invariant every done in predictions[..at] { has_all_of(taken, done.trial) }
+
+    taken.extend(prediction.trial.pictured())
+  }
+
+  for at, prediction in predictions {
+    invariant mendings.size == at
+    invariant every planned in predictions { has_all_of(taken, planned.trial) }
+    invariant every done in mendings {
+      if done is :mended(trial) { has_all_of(taken, trial) }
+    }
+
+    invariant shares_no_spare(mendings, predictions)
+
     mending = mend_trial(prediction, taken, lexicon)
     if mending is :mended(trial) { taken.extend(trial.pictured()) }
     mendings.push(mending)
   }
 
   mendings
+}
+
+// A mended trial is clean when it's run with the same lists and settings, with or without spares.
+pub proof fn mended_trial_is_clean(
+  planned: Trial,
+  mended: Trial,
+  lexicon: Lexicon,
+  settings: Settings,
+  spares: [WordId],
+  later_spares: [WordId],
+) {
+  claim if predict(planned, lexicon, settings, spares) returns before
+      and mends(mended, before)
+      and predict(mended, lexicon, settings, later_spares) returns after {
+    after.spoilers.is_empty()
+  }
+
+  if predict(planned, lexicon, settings, spares) returns before
+      and mends(mended, before)
+      and predict(mended, lexicon, settings, later_spares) returns after
+      and listen(
+        lexicon.words[planned.target].pronunciation.sounds,
+        lexicon,
+        settings.network,
+      ) returns race
+      and outcome_of(
+        listen_alone(planned.target, lexicon, settings.network),
+        settings.criterion,
+      ) returns alone {
+    prove after.outcome == before.outcome
+    if after.spoilers.first() is some(spoiler) {
+      prove after.spoilers.has(spoiler)
+
+      // A picture that stayed was blameless, and a new one suits its role.
+      prove not spoiler.is_faulty_picture(
+        mended, race, lexicon, settings.onset_size, settings.tolerance,
+      ) by {
+        prove before.spoilers.has(spoiler)
+          or not spoiler.is_faulty_picture(
+            planned, race, lexicon, settings.onset_size, settings.tolerance,
+          )
+      }
+
+      // A word that changes the outcome now was blamed before, and so would have been an obstacle.
+      prove spoiler.changed_outcome(
+        mended, race, before.outcome, alone, settings.criterion, settings.tolerance,
+      )
+      prove spoils_unpictured(
+        spoiler.word, planned.target, race, before.outcome, alone, settings.criterion,
+        settings.tolerance,
+      )
+      prove every blamed in before.spoilers { blamed.word != spoiler.word }
+      prove not spoiler.changed_outcome(
+        planned, race, before.outcome, alone, settings.criterion, settings.tolerance,
+      )
+      prove every at, picture in planned.others {
+        if picture.word == spoiler.word { mended.others[at] == picture }
+      }
+    }
+
+    prove after.spoilers.is_empty()
+  }
 }

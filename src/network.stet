@@ -56,6 +56,12 @@ pub fn Race.curve(self, word: WordId) -> List<Level> {
 
 // Returns each contender's highest activation.
 pub fn Race.peaks(self) -> List<Level> {
+  claim result.size == @contenders.size
+  claim every column, peak in result {
+    (every frame in @frames { frame[column] <= peak })
+      and (peak == 0 or any frame in @frames { frame[column] == peak })
+  }
+
   var peaks: List<Level> = List.filled(@contenders.size, 0)
   for frame in @frames {
     for column, activation in frame { peaks[column] = max(peaks[column], activation) }
@@ -73,6 +79,11 @@ pub fn Race.words_above(self, level: Level) -> Set<WordId> {
 
   var words = Set<WordId>()
   for column, peak in @peaks() {
+    invariant every word: WordId {
+      words.has(word) == (@contenders[..column].has(word) and @goes_above(word, level))
+    }
+
+    prove (peak > level) == @goes_above(@contenders[column], level)
     if peak > level { words.add(@contenders[column]) }
   }
 

@@ -92,7 +92,17 @@ pub fn predict(
   spec unopposed =
     outcome_of(listen_alone(trial.target, lexicon, settings.network), settings.criterion)
 
+  claim listen(
+    lexicon.words[trial.target].pronunciation.sounds,
+    lexicon,
+    settings.network,
+  ) returns _
+  claim outcome_of(
+    listen_alone(trial.target, lexicon, settings.network),
+    settings.criterion,
+  ) returns _
   claim result.trial == trial
+  claim result.outcome == outcome_of(played, settings.criterion)
   claim is_right_outcome(result.outcome, played, settings.criterion)
   claim result.pictured.map(curve => curve.word)
     == [trial.target] + trial.others.map(picture => picture.word)
@@ -127,13 +137,12 @@ pub fn predict(
         ))
   }
 
-  claim result.obstacle
-    == result.spoilers.first_where(spoiler => {
-      spoils_unpictured(
-        spoiler.word, trial.target, played, result.outcome, unopposed, settings.criterion,
-        settings.tolerance,
-      )
-    })?.word
+  claim (result.obstacle is none) == every spoiler in result.spoilers {
+    not spoils_unpictured(
+      spoiler.word, trial.target, played, result.outcome, unopposed, settings.criterion,
+      settings.tolerance,
+    )
+  }
 
   claim every picture: Picture {
     result.stand_ins.has(picture)
