@@ -138,11 +138,7 @@ fn refuse_to_overwrite(input: Path, outputs: [Output], folder: Path) {
     every output in outputs { io.is_same_file(input, output.path(folder)) returned false }
   }
 
-  for at, output in outputs {
-    invariant every done in outputs[..at] {
-      io.is_same_file(input, done.path(folder)) returned false
-    }
-
+  for output in outputs {
     if io.is_same_file(input, output.path(folder)) {
       message = "the result {output.file_name} would overwrite an input, so choose another --out"
       fail Failure { exit_code: cannot_start, message }

@@ -140,7 +140,6 @@ pub proof fn mended_trial_is_clean(
         listen_alone(planned.target, lexicon, settings.network),
         settings.criterion,
       ) returns alone {
-    prove after.outcome == before.outcome
     if after.spoilers.first() is some(spoiler) {
       prove after.spoilers.has(spoiler)
 

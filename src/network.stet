@@ -83,7 +83,6 @@ pub fn Race.words_above(self, level: Level) -> Set<WordId> {
       words.has(word) == (@contenders[..column].has(word) and @goes_above(word, level))
     }
 
-    prove (peak > level) == @goes_above(@contenders[column], level)
     if peak > level { words.add(@contenders[column]) }
   }
 
