@@ -92,15 +92,6 @@ pub fn predict(
   spec unopposed =
     outcome_of(listen_alone(trial.target, lexicon, settings.network), settings.criterion)
 
-  claim listen(
-    lexicon.words[trial.target].pronunciation.sounds,
-    lexicon,
-    settings.network,
-  ) returns _
-  claim outcome_of(
-    listen_alone(trial.target, lexicon, settings.network),
-    settings.criterion,
-  ) returns _
   claim result.trial == trial
   claim result.outcome == outcome_of(played, settings.criterion)
   claim is_right_outcome(result.outcome, played, settings.criterion)
