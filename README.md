@@ -3,7 +3,7 @@
 Listeners start guessing a word before it ends. `heard` plays the target of each planned
 four-picture trial to a network of words, a sound at a time. It predicts each word's activation, when
 one is recognized and where the listener looks, and it names the trials that an unintended competitor
-would spoil.
+would spoil. Given spare pictures, it mends those trials where it can.
 
     stet build
     tmp/main --features demo/features.csv --pronunciations demo/pronunciations.csv \
@@ -34,6 +34,7 @@ that's empty, or has only spaces and tabs, is skipped.
 | `--pronunciations` | `word`, and `sounds` with spaces between them. `ˈ` or `'` marks the stressed syllable, as in `k oː ˈn ɛi n`. |
 | `--frequencies` | `word` and `frequency`, such as a count per million. Between semicolons, write a decimal comma. |
 | `--trials` | `trial`, `target`, `picture2`, `role2`, `picture3`, `role3`, `picture4` and `role4`. |
+| `--spares` (optional) | `word`, for each word that you have a drawing for. It may have no rows. |
 
 A word with two or more vowels needs a stress mark, whether or not it's pictured, and is refused
 without one. A vowel is one symbol that the feature table calls a vowel, so the diphthong `ɛi` is one.
@@ -59,6 +60,7 @@ Times are in milliseconds from the start of the spoken word.
 | competitors.csv | Every word in the list that shares a beginning or a rhyme with the target |
 | spoilers.csv | Each word that spoils a trial, with one of the reasons below |
 | report.html | Charts of the activations and the looks |
+| mended.csv | Only with `--spares`: your table of trials, with the replacements put in |
 
 - `wrong_relation`: a picture isn't related to the target as its role says.
 - `active_distractor`: an unrelated picture's activation goes above `--tolerance`.
@@ -70,6 +72,43 @@ Times are in milliseconds from the start of the spoken word.
 The exit code is 0 if the results were written, even if trials are spoiled. It's 1 for refused input,
 such as an unknown sound, 2 for a wrong option or an unreadable file, and 3 if writing failed.
 The message then says whether the results were saved, left untouched, or may be incomplete.
+
+## Mending spoiled trials
+Add `--spares demo/spares.csv` to the command above, and what it prints ends with
+
+    Trial 4, konijn: recognized at 510 ms
+      spoiled by trein: planned as unrelated, but its sounds make it rhyme
+      replace trein with zon
+    Trial 5, boom: recognized at 390 ms
+      spoiled by bed: planned as unrelated, but it sounds close enough to draw looks
+      replace bed with huis
+    Trial 6, hart: undecided
+      spoiled by hard: not pictured, but it keeps the target from being recognized
+      not mended: hard spoils it even with no picture
+    Mended 2 of 3 spoiled trials
+
+Spoiled trials are taken in your table's order, under the run's settings. Only pictures that are named
+as spoilers are replaced, in the order 2, 3, 4. Targets and roles never change.
+
+1. A trial isn't mended if a word spoils it without having a picture, or would do so once the spoiling
+   pictures are gone.
+2. A spare can replace a picture if its relation to the target is exactly that picture's role, and it
+   wouldn't spoil the trial there.
+3. It has to be free: not a target or picture in any planned trial, even one that gets replaced, and
+   not already given out.
+4. The spare that's nearest in frequency wins. Add 1 to both frequencies and divide the larger by the
+   smaller. The least ratio is nearest, and a tie goes to the spare that's listed first.
+5. A trial is mended whole or not at all. If a picture gets no spare, you see `not mended: no spare
+   can replace kam`, the trial stays as planned, and its spares remain free.
+
+**An early trial may take a spare that a later one needed.** Put the trials that matter most first, or
+add spares.
+
+mended.csv is comma-separated, and keeps your rows and columns in order, your own columns too. The
+other results still describe the trials as you planned them, and report.html adds the lines above. To
+see the mended trials' curves, run again with `--trials tmp/results/mended.csv`. With no `--spares`,
+mended.csv is neither written nor removed, so `--out` can stay the same. With `--spares`, choose another
+`--out`, since an input is never overwritten.
 
 ## The model
 1. **Cost.** After *n* sounds, a word's cost *c* is the least edit distance between those sounds and
@@ -90,6 +129,7 @@ The message then says whether the results were saved, left untouched, or may be 
 
 Words crowd one another in a very large list, so lower `--lead` if many trials stay undecided. On
 four cores, 300 trials took 4 s and 100 MB with 40,000 made-up words, and 46 s and 730 MB with 400,000.
+Mending 200 trials from 2,000 spares adds less than a tenth to the time with 40,000 words.
 
 ## What's proved, and what's tested
 The proofs begin once a file has been split into cells, take the network's activations as given
@@ -100,7 +140,7 @@ Proved for every input:
 
 - **Reading.** If a table is accepted, no row is skipped. Each sound has its row's symbol and is a
   vowel as the row says, each word has its row's spelling and sounds, and each trial has its row's
-  words and roles.
+  words and roles. Each spare is its row's word, and none is listed twice.
 - **Pronunciations.** A word has exactly the symbols that are written, in order. It's stressed on the
   first vowel after the mark, or on its first vowel if there's no mark. A pronunciation is refused
   exactly when it has an unknown symbol, no symbols, a second mark, a mark with no vowel after it,
@@ -116,12 +156,16 @@ Proved for every input:
 - **Spoilers.** A word is blamed for one of the four reasons exactly when that reason is true of it.
   So in a clean trial every picture is related as planned, and no unrelated one is recognized or goes
   above the tolerance.
+- **Mending.** In a trial that's called mended, just the spoiling pictures are replaced, each by one
+  of your spares in the same role. That trial is clean when it's run with the same lists and settings.
+  No replacement is in any planned trial, or in another mended one. Which spare is chosen, and that a
+  trial is mended whenever the rules allow, are only tested.
 - **Looks.** The shares are never negative, and add up to exactly 1. Each is less than 0.0001 from its
   part of the weights of step 7, as they're computed in floating point and rounded to 15 places.
   A more active picture never gets a smaller share, given the check on the weights below.
-- **Files.** Nothing on disk changes until all four inputs have been accepted. A result is only saved
-  under a name that was found not to be any of the inputs. That doesn't cover files that another
-  program moves during the run.
+- **Files.** Nothing on disk changes until the four inputs and any spares have been accepted. A result
+  is only saved under a name that was found not to be any of them. That doesn't cover files that
+  another program moves during the run.
 
 Checked at run time, on every call:
 
@@ -139,5 +183,9 @@ Only tested:
 - Each option changes the setting that it names, and no other.
 - A disk that fails at any point leaves each result whole, and the message is true of the folder.
 - Choosing which words with no picture get a curve, on generated trials.
+- The five rules for mending, against a plain version that reruns each changed trial
+  (src/mending.tests), on experiments drawn from the demo's words. Ties in frequency, on generated lists.
+- Writing mended.csv. It's read back and run on drawn experiments, and your own columns are read back
+  on generated tables.
 - Passing the inputs on to the predictions, and writing those out. All five tables are compared with
   the plain version on generated trials. The printed summary and report.html are tried on examples.
