@@ -1,5 +1,10 @@
 # Notes
 
+## Open question
+- Should the figures of `--window` add up to 100%? The ticket only says "a whole percent", and rounding
+  each by itself can give 99% or 101%, against rule 5. So they're made to add up, and a figure can then
+  be 1 off from what I'd get by rounding its mean by hand.
+
 ## Rules that must always hold
 1. A word is recognized only after it has held the required lead over every other word for the
    required time, and then at once. If none does, the trial stays undecided.
@@ -16,6 +21,8 @@
 10. A trial that's called mended is clean when I run mended.csv with the same lists and settings.
 11. No spare is given out twice or is already in my trials, and only a mended trial's spoiling
     pictures change.
+12. `--window` only adds its own lines. Every table, and every other line, is the same with it as without.
+13. A figure of `--window` always covers my whole window, and never a shorter stretch.
 
 ## Other rules
 - The network is the one in README.md. It's in the family of TRACE and Shortlist, but isn't either.
@@ -43,6 +50,10 @@
   a trial keeps all of its steps in memory.
 - Shares of looks have four decimal places. To add up to 1, equally active pictures may differ by 0.0001,
   in favor of the earlier one.
+- A window's figures are the means in looks.csv, rounded down, and then up for the largest remainders
+  until they add up to 100%. A tie goes to the larger mean, then to the picture that was more active
+  in the window (`--look-delay-ms` earlier), and then to the earlier one. So equal means may differ by 1%.
+- A window's times are plain digits, with no sign, spaces or unit. Leading zeros aren't printed.
 - Only the first fault in the input is reported. A file that isn't UTF-8 counts as unreadable.
 - A row of empty cells is skipped, as is a line of nothing but spaces and tabs, even before the header.
   Both count for the line numbers in messages. Inside a quoted cell, such a line is part of the cell.
