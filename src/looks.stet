@@ -47,26 +47,74 @@ pub spec fn are_shares_for(shares: [Share], activations: [Level], focus: Focus) 
     and are_in_order(shares, activations)
 }
 
-// Returns the picture that rounding has cost the most. A tie goes to the more active one, and then
-// to the earlier.
-fn most_owed(owed: [i128], activations: [Level]) -> Size {
-  require owed.size == activations.size, owed.size > 0
+// Returns the picture that rounding has cost the most. A tie goes to the heavier one, then to the
+// more active, and then to the earlier.
+fn most_owed(owed: [i128], weights: [Size], activity: [Int]) -> Size {
+  require owed.size == weights.size, owed.size == activity.size, owed.size > 0
 
   claim result < owed.size
   claim every at in 0..owed.size {
-    owed[at] < owed[result] or (owed[at] == owed[result] and activations[at] <= activations[result])
+    (owed[at], weights[at], activity[at]) <= (owed[result], weights[result], activity[result])
   }
 
   var best = 0
   for at in 1..owed.size {
-    if (owed[at], activations[at]) > (owed[best], activations[best]) { best = at }
+    if (owed[at], weights[at], activity[at]) > (owed[best], weights[best], activity[best]) {
+      best = at
+    }
   }
 
   best
 }
 
-// This is the largest remainder method. `Decimal.split_by_weights` won't do, since it gives a tie
-// to the earlier picture, which may be the less active one.
+// A heavier picture never has fewer parts, and nor has the more active of two that weigh the same.
+pub spec fn are_ranked(parts: [Int], weights: [Size], activity: [Int]) -> Bool {
+  parts.size == weights.size and parts.size == activity.size and every a in 0..parts.size {
+    every b in 0..parts.size {
+      if (weights[a], activity[a]) > (weights[b], activity[b]) { parts[a] >= parts[b] }
+    }
+  }
+}
+
+// Divides `count` whole parts among the pictures, by the largest remainder method.
+// `Decimal.split_by_weights` won't do, since it gives a tie to the earlier picture, which may be
+// the less active one.
+pub fn divide(count: Size, weights: [Size], activity: [Int]) -> List<Int> {
+  require weights.size == activity.size, weights.sum() > 0
+
+  claim result.size == weights.size and result.sum() == count
+  claim every at, part in result {
+    part >= 0 and -weights.sum() < count * weights[at] - part * weights.sum() < weights.sum()
+  }
+
+  claim are_ranked(result, weights, activity)
+
+  whole = i128(weights.sum())
+  var parts = weights.map(weight => Int(i128(weight) * count / whole))
+  var owed = weights.map(weight => i128(weight) * count % whole)
+  proof owed_adds_up(owed, weights, parts, count, whole)
+  while parts.sum() < count {
+    invariant parts.size == weights.size and owed.size == weights.size
+    invariant parts.sum() <= count
+    invariant every at in 0..weights.size {
+      owed[at] == count * weights[at] - parts[at] * whole
+        and -whole < owed[at] < whole
+        and parts[at] >= 0
+    }
+
+    invariant are_ranked(parts, weights, activity)
+
+    proof owed_adds_up(owed, weights, parts, count, whole)
+    next = most_owed(owed, weights, activity)
+    prove owed.sum() > 0
+    prove owed[next] > 0
+    parts[next] += 1
+    owed[next] -= whole
+  }
+
+  parts
+}
+
 fn apportion(weights: [Size], activations: [Level]) -> List<Share> {
   require weights.size == activations.size, weights.sum() > 0
 
@@ -82,30 +130,7 @@ fn apportion(weights: [Size], activations: [Level]) -> List<Share> {
   claim are_in_proportion(result, weights)
   claim are_in_order(result, activations)
 
-  whole = i128(weights.sum())
-  var shares = weights.map(weight => Share.units(Int(i128(weight) * all_looks / whole)))
-  var owed = weights.map(weight => i128(weight) * all_looks % whole)
-  proof owed_adds_up(owed, weights, shares, whole)
-  while shares.sum(share => share.units) < all_looks {
-    invariant shares.size == weights.size and owed.size == weights.size
-    invariant shares.sum(share => share.units) <= all_looks
-    invariant every at in 0..weights.size {
-      owed[at] == all_looks * weights[at] - shares[at].units * whole
-        and -whole < owed[at] < whole
-        and shares[at].units >= 0
-    }
-
-    invariant are_in_order(shares, activations)
-
-    proof owed_adds_up(owed, weights, shares, whole)
-    next = most_owed(owed, activations)
-    prove owed.sum() > 0
-    prove owed[next] > 0
-    shares[next] += 0.0001
-    owed[next] -= whole
-  }
-
-  shares
+  divide(all_looks, weights, activations.map(level => level.units)).map(units => Share.units(units))
 }
 
 pub fn shares_of(activations: [Level], focus: Focus) -> List<Share> {

@@ -20,6 +20,12 @@ test "of pictures that weigh the same, the more active and then the earlier is r
   expect apportion([1, 1, 1], [0, 0, 0]) == [0.3334, 0.3333, 0.3333]
 }
 
+test "parts go to the largest remainders, and a tie to the heavier picture" {
+  expect divide(100, [644, 263, 52, 41], [0, 0, 0, 0]) == [65, 26, 5, 4]
+  expect divide(100, [646, 257, 58, 39], [0, 0, 0, 0]) == [64, 26, 6, 4]
+  expect divide(100, [125, 625, 250], [1, 0, 0]) == [12, 63, 25]
+}
+
 test "a more active picture never gets fewer looks" (activations: [Level; 4], focus: Focus) {
   shares = shares_of(activations, focus)
   expect shares.sum(share => share) == 1
