@@ -8,7 +8,7 @@ import ./fit { Level, MismatchWeight }
 import ./lexicon { Lexicon, WordId, read_frequencies }
 import ./looks { Focus, Gaze }
 import ./mending { Mending, mend }
-import ./network { Parameters, step_ms }
+import ./network { Ms, Parameters, step_ms }
 import ./prediction { Prediction, Settings, predict }
 import ./pronunciation { OnsetSize }
 import ./recognition { Criterion, Lead }
@@ -44,11 +44,6 @@ data Options {
   mismatch: MismatchWeight = 3,   // how much a wrong sound weakens a word
   frequency_weight: Level = 0.3,  // extra input for the most frequent word
 }
-
-// A trial keeps all of its steps in memory, so its times are bounded, far above those of real
-// speech.
-type Ms = Int
-  where 0 <= it <= 10_000 and it % step_ms == 0, "has to be a multiple of 10, from 0 to 10000"
 
 type SoundMs = Int
   where 10 <= it <= 1000 and it % step_ms == 0, "has to be a multiple of 10, from 10 to 1000"

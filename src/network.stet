@@ -5,6 +5,11 @@ import ./sounds { SoundId }
 
 pub const step_ms = 10
 
+// A trial keeps all of its steps in memory, so its times are bounded, far above those of real
+// speech.
+pub type Ms = Int
+  where 0 <= it <= 10_000 and it % step_ms == 0, "has to be a multiple of 10, from 0 to 10000"
+
 pub data Parameters {
   sound_steps: Int,
   silent_steps: Size,

@@ -1,0 +1,55 @@
+import ./looks { Focus, Gaze, looks_over_time }
+
+fn between(from_ms: Ms, to_ms: Ms) -> Window { Window { from_ms, to_ms } }
+
+test "a window is two times, in order" {
+  expect Window.read("300-700") == between(300, 700)
+  expect Window.read("500-500") == between(500, 500)
+  expect Window.read("0-10000") == between(0, 10_000)
+  expect Window.read("0300-0700") == between(300, 700)
+}
+
+test "a window is read back from what it prints" (window: Window) {
+  expect Window.read("{window}") == window
+}
+
+const rising: List<List<Share>> = [[0.5, 0.5], [0.6, 0.4], [0.7, 0.3], [1, 0]]
+const rising_curves: List<List<Level>> = [[0, 0.1, 0.2, 0.9], [0, 0, 0, 0]]
+
+test "both ends of the window count" {
+  expect mean_looks(rising, rising_curves, between(0, 30)) == [70, 30]
+  expect mean_looks(rising, rising_curves, between(10, 20)) == [65, 35]
+  expect mean_looks(rising, rising_curves, between(30, 30)) == [100, 0]
+}
+
+test "a window that outlasts the looks has no figures" {
+  expect mean_looks(rising, rising_curves, between(each(0, 30, 40), 40)) is none
+}
+
+// Rounded one by one, these would add up to 99% and 101%.
+test "the figures add up to 100%" {
+  curves: List<List<Level>> = [[0.4], [0.3], [0.2], [0.1]]
+  expect mean_looks([[0.6430, 0.2640, 0.0520, 0.0410]], curves, between(0, 0)) == [64, 27, 5, 4]
+  expect mean_looks([[0.6470, 0.2560, 0.0580, 0.0390]], curves, between(0, 0)) == [65, 25, 6, 4]
+}
+
+test "of equal means, the picture that was more active and then the earlier is rounded up" {
+  looks: List<List<Share>> = List.filled(3, [0.91, 0.045, 0.045])
+  curves: List<List<Level>> = [[0.5, 0.5], [0, 0], [0, 0.000001]]
+
+  // The eyes are a step behind, so only the last step shows the difference.
+  expect mean_looks(looks, curves, between(10, 10)) == [91, 5, 4]
+  expect mean_looks(looks, curves, between(each(0, 20), 20)) == [91, 4, 5]
+}
+
+// The last picture is only just more active than the one before, so their shares are often equal.
+test "a picture that's more active throughout never gets less" (
+  others: [[Level; 3]; 2],
+  focus: Focus,
+) {
+  curves: List<List<Level>> = others.map(curve => copy curve[..])
+    + [List.filled(3, Level(0)), List.filled(3, Level(0.000001))]
+  looks = looks_over_time(curves, Gaze { focus, delay_steps: 2 })
+  percents = mean_looks(looks, curves, between(each(0, 20, 30), 40)) else panic("the window fits")
+  expect percents.sum() == 100 and percents[3] >= percents[2]
+}
