@@ -19,6 +19,7 @@ import ./spares { read_spares }
 import ./summary
 import ./tables
 import ./trials { read_trials }
+import ./window { Window }
 
 // Predicts how words compete while one is heard, in trials with four pictures.
 data Options {
@@ -28,6 +29,7 @@ data Options {
   trials: cli.File,               // table of trial, target, picture2, role2, and so on to role4
   spares: cli.File?,              // table of word, for pictures that can replace spoiling ones
   out: cli.File,                  // folder for the results
+  window: Window?,                // times in ms, such as 300-700, to print the mean looks for
   assume_first_stress: Bool,      // stress a word that has no stress mark on its first vowel
   lead: Lead = 0.2,               // how far a word must be ahead of all others to be recognized
   hold_ms: Ms = 100,              // how long it must stay that far ahead
@@ -48,7 +50,7 @@ data Options {
 type SoundMs = Int
   where 10 <= it <= 1000 and it % step_ms == 0, "has to be a multiple of 10, from 10 to 1000"
 
-Options is cli.Cli { out as "--out FOLDER" }
+Options is cli.Cli { out as "--out FOLDER", window as "--window FROM-TO" }
 
 fn Options.settings(self) -> Settings {
   Settings {
@@ -100,6 +102,7 @@ data Results {
   plan: Sheet,  // the table of trials, as it's written
   predictions: List<Prediction>,
   mendings: List<Mending>?,  // none if no spares were given
+  window: Window?,
 }
 
 fn Results.contents(self, output: Output) -> Text {
@@ -178,10 +181,12 @@ fn save_results(options: Options, results: Results) {
 }
 
 fn print_summary(results: Results) {
-  Results { lexicon, predictions, mendings, .. } = results
+  Results { lexicon, predictions, mendings, window, .. } = results
   var text = ""
   for at, prediction in predictions {
-    var details = summary.warnings(prediction, lexicon)
+    var details = List<Text>()
+    if window is some(times) { details.push(summary.looks_in(times, prediction, lexicon)) }
+    details += summary.warnings(prediction, lexicon)
     if mendings is some(all) {
       details += summary.advice(all[at], prediction.trial, lexicon)
     }
@@ -223,7 +228,7 @@ fn run(options: Options) {
   settings = options.settings()
   predictions = parallel.map(trials, trial => predict(trial, lexicon, settings, spares))
   mendings = options.spares.map(_ => mend(predictions, lexicon))
-  results = Results { lexicon, plan, predictions, mendings }
+  results = Results { lexicon, plan, predictions, mendings, window: options.window }
   save_results(options, results)
   print_summary(results)
 }

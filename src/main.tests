@@ -256,6 +256,7 @@ fn defaults_but(change: fn(edit Settings)) -> Settings {
 test "each option changes the setting that it names, and no other" {
   expect settings_for("") == defaults
   expect settings_for("--assume-first-stress") == defaults
+  expect settings_for("--window 300-700") == defaults
   expect settings_for("--lead 0.7") == defaults_but(s => { s.criterion.lead = 0.7 })
   expect settings_for("--hold-ms 70") == defaults_but(s => { s.criterion.hold_steps = 7 })
   expect settings_for("--onset-sounds 7") == defaults_but(s => { s.onset_size = 7 })
@@ -633,6 +634,136 @@ test "the last line is there even with no spares and nothing to mend" with scena
     expect run_mending(["1,kabel,kamer,onset,sabel,rhyme,vis,unrelated"], "")
       == ["Trial 1, kabel: recognized at 430 ms", "Mended 0 of 0 spoiled trials"]
     expect run_mending([], "zon") == ["Mended 0 of 0 spoiled trials"]
+  })
+}
+
+const demo_window: List<Text> = [
+  "Trial 1, kabel: recognized at 430 ms",
+  "  looks 300-700 ms: kabel 65%, kamer 26%, sabel 5%, vis 4%",
+  "Trial 2, hamster: recognized at 450 ms",
+  "  looks 300-700 ms: hamster 65%, ham 27%, fiets 4%, leeuw 4%",
+  "Trial 3, klok: recognized at 480 ms",
+  "  looks 300-700 ms: klok 84%, sok 6%, muur 5%, vaas 5%",
+  "Trial 4, konijn: recognized at 510 ms",
+  "  looks 300-700 ms: konijn 57%, koning 37%, trein 3%, appel 3%",
+  "  spoiled by trein: planned as unrelated, but its sounds make it rhyme",
+  "Trial 5, boom: recognized at 390 ms",
+  "  looks 300-700 ms: boom 69%, boot 19%, bed 9%, jas 3%",
+  "  spoiled by bed: planned as unrelated, but it sounds close enough to draw looks",
+  "Trial 6, hart: undecided",
+  "  looks 300-700 ms: hart 62%, harp 30%, deur 4%, fiets 4%",
+  "  spoiled by hard: not pictured, but it keeps the target from being recognized",
+]
+
+test "a window gives every trial its mean looks, straight after its first line" with scenarios {
+  with_demo(() => {
+    expect run_command("{usual} --window 300-700")
+      == CommandResult { exit_code: 0, stdout: "{demo_window.join("\n")}\n" }
+  })
+}
+
+// Runs the demo's trials that have these numbers, and returns the lines that are printed.
+fn run_demo_trials(numbers: [Int], options: Str) -> List<Text> {
+  rows = numbers.map(trial => Text(demo_trials.lines()[trial]))
+  write_file("trials.csv", "{trials_header}\n{rows.join("\n")}\n")
+  ended = run_command("{usual} {options}")
+  expect ended.exit_code == 0
+  ended.stdout.lines().map(line => Text(line))
+}
+
+test "with spares, the mean looks are those of the planned pictures" with scenarios {
+  with_demo(() => {
+    expect run_demo_trials([4, 5, 6], "--spares spares.csv --window 300-700") == [
+      "Trial 4, konijn: recognized at 510 ms",
+      "  looks 300-700 ms: konijn 57%, koning 37%, trein 3%, appel 3%",
+      "  spoiled by trein: planned as unrelated, but its sounds make it rhyme",
+      "  replace trein with zon",
+      "Trial 5, boom: recognized at 390 ms",
+      "  looks 300-700 ms: boom 69%, boot 19%, bed 9%, jas 3%",
+      "  spoiled by bed: planned as unrelated, but it sounds close enough to draw looks",
+      "  replace bed with huis",
+      "Trial 6, hart: undecided",
+      "  looks 300-700 ms: hart 62%, harp 30%, deur 4%, fiets 4%",
+      "  spoiled by hard: not pictured, but it keeps the target from being recognized",
+      "  not mended: hard spoils it even with no picture",
+      "Mended 2 of 3 spoiled trials",
+    ]
+  })
+}
+
+test "a window may be one moment or a few" with scenarios {
+  with_demo(() => {
+    expect run_demo_trials([1], "--window 0-0") == [
+      "Trial 1, kabel: recognized at 430 ms",
+      "  looks 0-0 ms: kabel 25%, kamer 25%, sabel 25%, vis 25%",
+    ]
+    expect run_demo_trials([3], "--window 290-310") == [
+      "Trial 3, klok: recognized at 480 ms",
+      "  looks 290-310 ms: klok 64%, sok 12%, muur 12%, vaas 12%",
+    ]
+  })
+}
+
+// Trial 3 ends at just 1520 ms.
+test "a trial that ends before the window does gets no figures" with scenarios {
+  with_demo(() => {
+    expect run_demo_trials([1, 3, 5], "--window 200-1520") == [
+      "Trial 1, kabel: recognized at 430 ms",
+      "  looks 200-1520 ms: kabel 77%, kamer 13%, sabel 6%, vis 4%",
+      "Trial 3, klok: recognized at 480 ms",
+      "  looks 200-1520 ms: klok 87%, sok 5%, muur 4%, vaas 4%",
+      "Trial 5, boom: recognized at 390 ms",
+      "  looks 200-1520 ms: the trial ends at 1440 ms",
+      "  spoiled by bed: planned as unrelated, but it sounds close enough to draw looks",
+    ]
+
+    window = each("200-1530", "10000-10000")
+    expect run_demo_trials([3], "--window {window}")[1]
+      == "  looks {window} ms: the trial ends at 1520 ms"
+  })
+}
+
+test "the mean looks follow the run's settings" with scenarios {
+  with_demo(() => {
+    expect run_demo_trials([2, 5], "--look-delay-ms 0 --focus 3 --window 140-440") == [
+      "Trial 2, hamster: recognized at 450 ms",
+      "  looks 140-440 ms: hamster 44%, ham 30%, fiets 13%, leeuw 13%",
+      "Trial 5, boom: recognized at 390 ms",
+      "  looks 140-440 ms: boom 46%, boot 25%, bed 17%, jas 12%",
+      "  spoiled by bed: planned as unrelated, but it sounds close enough to draw looks",
+    ]
+  })
+}
+
+test "anything else as a window is a wrong option" with scenarios {
+  window = each(
+    "700-300",
+    "305-700",
+    "300-705",
+    "0-10010",
+    "-10-700",
+    "300--700",
+    "+300-700",
+    "300",
+    "300-",
+    "-700",
+    "300-700-900",
+    "300-700ms",
+    "300.0-700",
+    "300–700",
+    "0-99999999999999999990",
+    "",
+  )
+  with_demo(() => {
+    ended = run_command("{usual} --window {window}")
+    expect ended.exit_code == 2 and ended.stdout == "" and ended.stderr.contains("--window")
+    expect read_file("results/looks.csv") is none
+  })
+}
+
+test "the help lists the window" with scenarios {
+  with_demo(() => {
+    expect run_command("--help").stdout.contains("--window FROM-TO")
   })
 }
 

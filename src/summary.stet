@@ -5,6 +5,7 @@ import ./network { step_ms }
 import ./prediction { Prediction }
 import ./spoilers { Spoiler }
 import ./trials { Trial }
+import ./window { Window, mean_looks }
 
 fn explain(spoiler: Spoiler, prediction: Prediction) -> Text {
   match spoiler.reason {
@@ -28,6 +29,15 @@ pub fn headline(prediction: Prediction, lexicon: Lexicon) -> Text {
   }
 
   "Trial {trial.name}, {lexicon.spelling(trial.target)}: {outcome}"
+}
+
+pub fn looks_in(window: Window, prediction: Prediction, lexicon: Lexicon) -> Text {
+  Prediction { looks, pictured, .. } = prediction
+  percents = mean_looks(looks, pictured.map(curve => curve.activations), window)
+    else return "looks {window} ms: the trial ends at {(looks.size - 1) * step_ms} ms"
+  figures =
+    List.filled_by(pictured.size, at => "{lexicon.spelling(pictured[at].word)} {percents[at]}%")
+  "looks {window} ms: {figures.join(", ")}"
 }
 
 pub fn warnings(prediction: Prediction, lexicon: Lexicon) -> List<Text> {
