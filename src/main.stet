@@ -112,7 +112,7 @@ fn Results.contents(self, output: Output) -> Text {
     :recognition => tables.recognition(@predictions, @lexicon)
     :looks => tables.looks(@predictions, @lexicon)
     :spoilers => tables.spoilers(@predictions, @lexicon)
-    :report => report.page(@predictions, @mendings, @lexicon)
+    :report => report.page(@predictions, @mendings, @window, @lexicon)
     :mended => {
       mendings = @mendings else panic("only a run with spares has this result")
       tables.mended(@plan, @predictions, mendings, @lexicon)

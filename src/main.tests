@@ -735,6 +735,43 @@ test "the mean looks follow the run's settings" with scenarios {
   })
 }
 
+test "a window adds its lines to the summary and the report, and changes nothing else"
+    with scenarios {
+  (line, outputs) = each((Text(usual), usual_outputs), (Text(with_spares), copy Output.all[..]))
+  window = each("300-700", "200-1520", "0-10000")
+  with_demo(() => {
+    without = run_command(line)
+    var expected = all_results(outputs)
+
+    ended = run_command("{line} --window {window}")
+    lines = ended.stdout.lines()
+    added = lines.filter(printed => printed.starts_with("  looks {window} ms: "))
+    expect ended.exit_code == 0 and ended.stderr == "" and added.size == 6
+    expect lines.filter(printed => not added.has(printed)) == without.stdout.lines()
+
+    // In the report it's a plain paragraph, and not one of the class that marks a spoiled trial.
+    for at, headline in lines.filter(printed => printed.starts_with("Trial ")) {
+      heading = "<h2>{headline}</h2>"
+      expected[5] = expected[5].replace(heading, "{heading}<p>{added[at].trim()}</p>")
+    }
+
+    expect all_results(outputs) == expected
+  })
+}
+
+test "an odd word among the mean looks does no harm to the report or the terminal" with scenarios {
+  odd = "<b>\u{1b}"
+  with_demo(() => {
+    ended = run_words(
+      bedrijf_words.replace("sok", odd),
+      bedrijf_trial.replace("sok", odd),
+      "--window 0-0",
+    )
+    expect ended.stdout.contains("vijf 25%, <b>") and not ended.stdout.contains("\u{1b}")
+    expect result_file("report.html").contains("vijf 25%, &lt;b&gt;")
+  })
+}
+
 test "anything else as a window is a wrong option" with scenarios {
   window = each(
     "700-300",

@@ -5,6 +5,7 @@ import ./mending { Mending }
 import ./network { step_ms }
 import ./prediction { Prediction }
 import ./summary
+import ./window { Window }
 
 const style: Html = embed "report_style.html"
 
@@ -73,7 +74,7 @@ fn chart(title: Str, series: [Series], marks: [Mark], last_step: Int) -> Html {
   "<svg viewBox='0 0 480 290' role='img' aria-label='{title}'><text x='{left}' y='16' class='title'>{title}</text>{parts}</svg>"
 }
 
-fn section(prediction: Prediction, advice: [Text], lexicon: Lexicon) -> Html {
+fn section(prediction: Prediction, advice: [Text], window: Window?, lexicon: Lexicon) -> Html {
   var activations = List<Series>(), looks = List<Series>()
   for at, role in prediction.trial.roles() {
     curve = prediction.pictured[at]
@@ -95,22 +96,26 @@ fn section(prediction: Prediction, advice: [Text], lexicon: Lexicon) -> Html {
   var marks: List<Mark> = [Mark { step: prediction.word_steps, dashes: "2 3" }]
   if prediction.outcome is :recognized(_, step) { marks.push(Mark { step, dashes: "8 4" }) }
 
-  var legend = List<Html>(), warnings = List<Html>()
+  var legend = List<Html>(), details = List<Html>()
   for line in activations {
     legend.push(
       "<li><svg viewBox='0 0 20 10'><line x1='0' y1='5' x2='20' y2='5' stroke='{line.color}'/></svg>{line.label}</li>"
     )
   }
 
-  for warning in summary.warnings(prediction, lexicon) {
-    warnings.push("<p class='spoiled'>{warning}</p>")
+  if window is some(times) {
+    details.push("<p>{summary.looks_in(times, prediction, lexicon)}</p>")
   }
 
-  for line in advice { warnings.push("<p>{line}</p>") }
+  for warning in summary.warnings(prediction, lexicon) {
+    details.push("<p class='spoiled'>{warning}</p>")
+  }
+
+  for line in advice { details.push("<p>{line}</p>") }
 
   last_step = prediction.looks.size - 1
   """
-    <section><h2>{summary.headline(prediction, lexicon)}</h2>{warnings}<ul>{legend}</ul>
+    <section><h2>{summary.headline(prediction, lexicon)}</h2>{details}<ul>{legend}</ul>
     {chart("Activation", activations, marks, last_step)}
     {chart("Share of looks", looks, marks, last_step)}
     </section>
@@ -119,11 +124,16 @@ fn section(prediction: Prediction, advice: [Text], lexicon: Lexicon) -> Html {
 }
 
 // `mendings` is none if no spares were given.
-pub fn page(predictions: [Prediction], mendings: List<Mending>?, lexicon: Lexicon) -> Text {
+pub fn page(
+  predictions: [Prediction],
+  mendings: List<Mending>?,
+  window: Window?,
+  lexicon: Lexicon,
+) -> Text {
   var sections = List<Html>()
   for at, prediction in predictions {
     advice = mendings.map(all => summary.advice(all[at], prediction.trial, lexicon)) else []
-    sections.push(section(prediction, advice, lexicon))
+    sections.push(section(prediction, advice, window, lexicon))
   }
 
   if mendings is some(all) { sections.push("<p>{summary.tally(all)}</p>") }
