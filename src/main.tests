@@ -7,8 +7,8 @@ import ./helpers {
   demo_features, demo_frequencies, demo_pronunciations, demo_spares, demo_trials, trials_header,
 }
 import ./model {
-  Entries, Entry, entry_rows, model_frames, model_reasons, model_relation, model_winner,
-  phone_features,
+  Entries, Entry, entry_rows, model_frames, model_percents, model_reasons, model_relation,
+  model_winner, phone_features,
 }
 import ./pronunciation { Relation }
 
@@ -1026,5 +1026,45 @@ test "every table agrees with the plain model" (
       == ["t,w{target},{pictured[0].phones.size * 30},{outcome},{spoiled}"]
     expect lines_of("competitors.csv") == competitors
     expect lines_of("spoilers.csv").sorted() == spoilers.sorted()
+  })
+}
+
+// Works out a trial's line for a window from the tables, as the researcher would by hand.
+fn line_from_tables(trial: Str, from_ms: Int, to_ms: Int, delay_ms: Int) -> Text {
+  looks = rows_of("looks.csv").filter(row => row[0] == trial)
+  active = rows_of("activations.csv").filter(row => row[0] == trial)
+  start = "  looks {from_ms}-{to_ms} ms"
+  last_ms = number(looks[looks.size - 1][3])
+  if to_ms > last_ms { return "{start}: the trial ends at {last_ms} ms" }
+
+  words = looks.filter(row => row[3] == "0").map(row => row[1])
+  percents = model_percents(
+    words.map(word => units_between(looks, word, from_ms, to_ms)),
+    words.map(word => units_between(active, word, from_ms - delay_ms, to_ms - delay_ms)),
+  )
+  "{start}: {List.filled_by(4, at => "{words[at]} {percents[at]}%").join(", ")}"
+}
+
+fn units_between(rows: [List<Text>], word: Str, from_ms: Int, to_ms: Int) -> List<Int> {
+  rows
+    .filter(row => row[1] == word and from_ms <= number(row[3]) <= to_ms)
+    .map(row => number(row[4].replace(".", "")))
+}
+
+type FewSteps = Int where 0 <= it <= 25
+
+// These trials end from 180 to 490 ms, so some outlast the window and some don't.
+test "the mean looks agree with looks.csv" (
+  first: FewSteps,
+  more: FewSteps,
+  delay: FewSteps,
+  focus: Focus,
+) with scenarios {
+  (from_ms, to_ms, delay_ms) = (10 * first, 10 * (first + more), 10 * delay)
+  options = "--sound-ms 20 --silence-ms 120 --rivals 0 --look-delay-ms {delay_ms} --focus {focus}"
+  with_demo(() => {
+    ended = run_command("{usual} {options} --window {from_ms}-{to_ms}")
+    expect ended.stdout.lines().filter(line => line.starts_with("  looks")).map(line => Text(line))
+      == List.filled_by(6, at => line_from_tables("{at + 1}", from_ms, to_ms, delay_ms))
   })
 }

@@ -198,3 +198,15 @@ pub fn model_reasons(
   if winner is none and role is none and is_close_at_end { reasons.push("blocks_recognition") }
   reasons
 }
+
+// Takes each picture's shares in a window, in units, and the activations that those follow.
+pub fn model_percents(shares: [List<Int>], activations: [List<Int>]) -> List<Int> {
+  one_percent = 100 * shares[0].size
+  totals = shares.map(own => own.sum())
+  var percents = totals.map(total => total / one_percent)
+  queue = List
+    .filled_by(4, at => at)
+    .sorted_by(at => (-(totals[at] % one_percent), -totals[at], -activations[at].sum(), at))
+  for at in queue.first_items(100 - percents.sum()) { percents[at] += 1 }
+  percents
+}
