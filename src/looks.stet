@@ -87,6 +87,13 @@ pub fn divide(count: Size, weights: [Size], activity: [Int]) -> List<Int> {
     part >= 0 and -weights.sum() < count * weights[at] - part * weights.sum() < weights.sum()
   }
 
+  // Moving a part from one picture to another would be no fairer.
+  claim every a in 0..result.size {
+    every b in 0..result.size {
+      count * (weights[a] - weights[b]) - (result[a] - result[b]) * weights.sum() <= weights.sum()
+    }
+  }
+
   claim are_ranked(result, weights, activity)
 
   whole = i128(weights.sum())
@@ -100,6 +107,10 @@ pub fn divide(count: Size, weights: [Size], activity: [Int]) -> List<Int> {
       owed[at] == count * weights[at] - parts[at] * whole
         and -whole < owed[at] < whole
         and parts[at] >= 0
+    }
+
+    invariant every a in 0..owed.size {
+      every b in 0..owed.size { owed[a] - owed[b] <= whole }
     }
 
     invariant are_ranked(parts, weights, activity)
