@@ -96,9 +96,7 @@ pub fn mean_looks(looks: [List<Share>], curves: [List<Level>], window: Window) -
   delay = looks.size - curves[0].size
   seen = List.filled_by(last + 1 - first, offset => max(first + offset - delay, 0))
   activity = curves.map(curve => seen.sum(step => curve[step].units))
-  prove every at, curve in curves { activity[at] == activity_in(window, curve, delay) } by {
-    same_steps(seen, range_list(first, last + 1), curve, delay)
-  }
+  prove every at, curve in curves { activity[at] == activity_in(window, curve, delay) }
 
   divide(100, totals, activity)
 }
@@ -123,10 +121,5 @@ pub proof fn more_active_never_gets_less(
   if last < looks.size {
     prove every shares in looks { shares.size == curves.size }
     prove every step in first..last + 1 { looks[step][less] <= looks[step][more] }
-    sum_le(looks[first..last + 1], shares => shares[less].units, shares => shares[more].units)
-    leads_add_up(range_list(first, last + 1), curves[more], curves[less], gaze.delay_steps)
-    prove total_in(window, looks, more) >= total_in(window, looks, less)
-    prove activity_in(window, curves[more], gaze.delay_steps)
-      > activity_in(window, curves[less], gaze.delay_steps)
   }
 }

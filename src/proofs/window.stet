@@ -22,21 +22,3 @@ proof fn sums_differ(totals: [Int], rest: [Int], shares: [Share]) {
 
   if totals.size > 0 { sums_differ(totals[1..], rest[1..], shares[1..]) }
 }
-
-proof fn leads_add_up(steps: [Int], more: [Level], less: [Level], delay: Int) {
-  require every step in steps { followed(more, step, delay) > followed(less, step, delay) }
-
-  claim steps.sum(step => followed(more, step, delay))
-    >= steps.sum(step => followed(less, step, delay)) + steps.size
-
-  if steps.size > 0 { leads_add_up(steps[1..], more, less, delay) }
-}
-
-proof fn same_steps(seen: [Int], steps: [Int], curve: [Level], delay: Int) {
-  require seen.size == steps.size
-  require every at, step in steps { seen[at] == max(step - delay, 0) and seen[at] < curve.size }
-
-  claim seen.sum(step => curve[step].units) == steps.sum(step => followed(curve, step, delay))
-
-  if steps.size > 0 { same_steps(seen[1..], steps[1..], curve, delay) }
-}
