@@ -53,6 +53,9 @@
 - A window's figures are the means in looks.csv, rounded down, and then up for the largest remainders
   until they add up to 100%. A tie goes to the larger mean, then to the picture that was more active
   in the window (`--look-delay-ms` earlier), and then to the earlier one. So equal means may differ by 1%.
+- For a window, "more active" in rule 5 means at every time in it. Of two pictures that are equally active
+  for part of it, the 0.0001s above can give the earlier the larger mean, and so 1% more, even if the
+  other is a trace more active for the rest.
 - A window's times are plain digits, with no sign, spaces or unit. Leading zeros aren't printed.
 - Only the first fault in the input is reported. A file that isn't UTF-8 counts as unreadable.
 - A row of empty cells is skipped, as is a line of nothing but spaces and tabs, even before the header.

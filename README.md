@@ -73,8 +73,30 @@ The exit code is 0 if the results were written, even if trials are spoiled. It's
 such as an unknown sound, 2 for a wrong option or an unreadable file, and 3 if writing failed.
 The message then says whether the results were saved, left untouched, or may be incomplete.
 
+## Mean looks in a window
+Add `--window 300-700` to the command above, and each trial gets one more line, in report.html too:
+
+    Trial 1, kabel: recognized at 430 ms
+      looks 300-700 ms: kabel 65%, kamer 26%, sabel 5%, vis 4%
+
+The target comes first, and then pictures 2, 3 and 4, as you planned them even with `--spares`. Each
+figure is the picture's mean share in looks.csv, over every time from FROM to TO with both ends
+included, so `500-500` is a single moment. Both are multiples of 10, from 0 to 10000, and FROM is at
+most TO. The window changes nothing else.
+
+**The four figures always add up to 100%.** Each mean is rounded down, and then those with the largest
+remainders are rounded up. That's ordinary rounding whenever ordinary rounding adds up. Otherwise a
+figure is rounded the other way, so pictures with the same mean may differ by 1%: `--window 200-600`
+gives *klok 71%, sok 10%, muur 10%, vaas 9%*.
+
+A figure never covers less than your whole window. A trial that ends too soon gets none, as trial 5
+does with `--window 200-1520`. A larger `--silence-ms` makes the trials longer.
+
+    Trial 5, boom: recognized at 390 ms
+      looks 200-1520 ms: the trial ends at 1440 ms
+
 ## Mending spoiled trials
-Add `--spares demo/spares.csv` to the command above, and what it prints ends with
+Add `--spares demo/spares.csv` to the first command, and what it prints ends with
 
     Trial 4, konijn: recognized at 510 ms
       spoiled by trein: planned as unrelated, but its sounds make it rhyme
@@ -163,6 +185,10 @@ Proved for every input:
 - **Looks.** The shares are never negative, and add up to exactly 1. Each is less than 0.0001 from its
   part of the weights of step 7, as they're computed in floating point and rounded to 15 places.
   A more active picture never gets a smaller share, given the check on the weights below.
+- **Windows.** A trial gets figures exactly when its looks last to the window's end. They're never
+  negative, and add up to 100%. Each is less than 1% from its mean over the whole window, and moving 1%
+  from one picture to another wouldn't bring them nearer. A picture never gets a smaller figure than one
+  with a smaller mean, or than one that's less active throughout the window (`--look-delay-ms` earlier).
 - **Files.** Nothing on disk changes until the four inputs and any spares have been accepted. A result
   is only saved under a name that was found not to be any of them. That doesn't cover files that
   another program moves during the run.
@@ -187,5 +213,7 @@ Only tested:
   (src/mending.tests), on experiments drawn from the demo's words. Ties in frequency, on generated lists.
 - Writing mended.csv. It's read back and run on drawn experiments, and your own columns are read back
   on generated tables.
+- Reading `--window`, and that it only adds its own lines, on examples. The lines themselves, with their
+  ties and a short trial's last time, against the tables on drawn windows.
 - Passing the inputs on to the predictions, and writing those out. All five tables are compared with
   the plain version on generated trials. The printed summary and report.html are tried on examples.
