@@ -154,15 +154,16 @@ four cores, 300 trials took 4 s and 100 MB with 40,000 made-up words, and 46 s a
 Mending 200 trials from 2,000 spares adds less than a tenth to the time with 40,000 words.
 
 ## What's proved, and what's tested
-The proofs begin once a file has been split into cells, take the network's activations as given
-(with rivals, and without), and end before the results are written out as text. They don't rule out
-that a run stops with an error.
+The proofs begin once a file has been split into cells, and end before the results are written out as
+text. They take the network's activations as given: that those follow the model is only tested. They
+don't rule out that a run stops with an error.
 
 Proved for every input:
 
-- **Reading.** If a table is accepted, no row is skipped. Each sound has its row's symbol and is a
-  vowel as the row says, each word has its row's spelling and sounds, and each trial has its row's
-  words and roles. Each spare is its row's word, and none is listed twice.
+- **Reading.** If your sounds, words, trials and spares are accepted, none of their rows is skipped.
+  Each sound has its row's symbol and is a vowel as the row says, each word has its row's spelling and
+  sounds, and each trial has its row's words and roles. Each spare is its row's word, and none is listed
+  twice. Reading the table of frequencies, and the features' values, is only tested.
 - **Pronunciations.** A word has exactly the symbols that are written, in order. It's stressed on the
   first vowel after the mark, or on its first vowel if there's no mark. A pronunciation is refused
   exactly when it has an unknown symbol, no symbols, a second mark, a mark with no vowel after it,
@@ -177,26 +178,28 @@ Proved for every input:
   time, and no word did so sooner. A trial is undecided only if none ever did. Nobody wins on a tie.
 - **Spoilers.** A word is blamed for one of the four reasons exactly when that reason is true of it.
   So in a clean trial every picture is related as planned, and no unrelated one is recognized or goes
-  above the tolerance.
+  above the tolerance. A clean trial may still be undecided, or be won by a planned competitor.
 - **Mending.** In a trial that's called mended, just the spoiling pictures are replaced, each by one
   of your spares in the same role. That trial is clean when it's run with the same lists and settings.
   No replacement is in any planned trial, or in another mended one. Which spare is chosen, and that a
   trial is mended whenever the rules allow, are only tested.
-- **Looks.** The shares are never negative, and add up to exactly 1. Each is less than 0.0001 from its
-  part of the weights of step 7, as they're computed in floating point and rounded to 15 places.
-  A more active picture never gets a smaller share, given the check on the weights below.
+- **Looks.** The shares are never negative, and add up to exactly 1. Each is less than 0.0001 from what
+  step 7 gives in floating point. A more active picture never gets a smaller share, which rests on a
+  check at run time (below).
 - **Windows.** A trial gets figures exactly when its looks last to the window's end. They're never
-  negative, and add up to 100%. Each is less than 1% from its mean over the whole window, and moving 1%
-  from one picture to another wouldn't bring them nearer. A picture never gets a smaller figure than one
-  with a smaller mean, or than one that's less active throughout the window (`--look-delay-ms` earlier).
+  negative, and add up to 100%. Each is its mean over the whole window, rounded down or up, and moving
+  1% from one picture to another wouldn't bring them nearer. A larger mean never gets a smaller figure.
+  Nor does a more active picture, but only if it's more active at every time in the window
+  (`--look-delay-ms` earlier). All pictures start out equal, so by default that leaves out any window
+  that begins at 200 ms or sooner.
 - **Files.** Nothing on disk changes until the four inputs and any spares have been accepted. A result
-  is only saved under a name that was found not to be any of them. That doesn't cover files that
-  another program moves during the run.
+  is only saved under a name that was found not to be any of them. That doesn't cover a file that you
+  pipe in, or one that another program moves during the run.
 
 Checked at run time, on every call:
 
 - Every activation is between 0 and 1, and a trial's four pictures differ.
-- A more active picture never has a smaller weight, since the prover can't show that exp is increasing.
+- In step 7, a larger activation never gives a smaller exp(`focus` × *a*).
 
 Only tested:
 
