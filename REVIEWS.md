@@ -60,3 +60,48 @@ Each of these is as README.md or NOTES.md says, or is left open there, but could
 - 10,000 trials (4 s), 200 trials with 40,000 words and 20,000 spares (2 s), 20 trials with 400,000 words
   (4 to 6 s), and the longest times.
 - I checked report.html only for escaping, and didn't see it in a browser.
+
+## 2027-01-09, of 47febe2
+I looked where the review above didn't, and found no new bug. The code hasn't changed since, so its two
+bugs and five questions still stand. The examples again use README.md's first command.
+
+### For the owner to decide
+Each of these is as README.md or NOTES.md says, or is left open there, but could hurt.
+
+1. **Should a cell that swallows a whole row be refused?** In a hand-typed table, two ditto marks (`"`)
+   are read as one quoted cell, with the rows between them inside it. That's correct CSV, but there's no
+   warning, even between tabs, and the exit code is 0.
+   - Add a column `note` to the trials, with `"` for trials 3 and 4 and nothing for the rest. The
+     spoiled trial 4 then gets no results, and `--spares` says `Mended 1 of 2 spoiled trials`.
+   - Do the same for *hart* and *hard* in the pronunciations. *Hard* drops out of the list, and trial 6
+     goes from undecided and spoiled to `recognized at 470 ms` and clean.
+2. **Should a run replace a file that it didn't write?** If the `--out` folder has your own eye-tracking
+   data as looks.csv, as it might with `--out .`, the predictions replace it with no warning. Only the
+   run's inputs are protected.
+3. **May a spare sound like another picture in its trial?** Only its relation to the target counts. With
+   the trial `1,konijn,koning,onset,trein,unrelated,hart,unrelated` and the spares *hard* and *huis*, it
+   says `replace trein with hard`, so two of the four pictures have the same spoken name. *Glas* is
+   likewise put beside *jas*.
+4. **Should `NA` or a capital in the features get a warning?** Both count as values of their own. With
+   `NA` in each empty cell, as R writes missing values, *kabel* is recognized at 440 ms, not 430. With
+   `Labial` for just *b*, it's 420 ms. The column `vowel` does accept capitals.
+5. **Should an input be readable through a link in the `--out` folder?** If `data` is a link to a shared
+   folder, `--trials data/trials.csv --out .` gives `access is denied` and exit code 2, with advice to
+   edit package.stet. Another `--out` works. A result that's a link is refused even if it stays in the
+   folder, as report.html to v1/report.html does, and only after the tables have been replaced.
+
+### What I tried
+- report.html against the tables, in 150 runs with drawn trials and settings. All 8,203 curves agreed
+  point for point, as did their colors in the legend, the time axes and the marks. This machine has no
+  browser, so the page's layout still hasn't been seen.
+- Tables as other programs write them. A byte-order mark, unnamed empty columns and SAMPA's `{`, `|` and
+  `@` change nothing. These are refused at the right line: lone CRs, stray quotes, repeated headings,
+  secondary stress, curly apostrophes, and no-break spaces between sounds.
+- Two refusals that are close to the bugs above, and worth trying when those are fixed. A row of empty
+  cells that's shorter than the header, such as `,,` in the trials, is refused for its length. Trials
+  with a tab after every comma get `there is no column called "trial"`.
+- An `--out` that's a file, a link, a dangling link or not UTF-8; a result that's a folder, a pipe or a
+  hard link to an input; and a closed standard output. No input was lost.
+- Mending with frequencies of -0, 5e-324 and the largest float, for the picture and for the spare.
+- Costly settings, with 400,000 made-up words with compounds and endings: 20 trials with 6,300 sounds
+  in the features (10 s) or 230,000 spoilers (8 s), and 8 with `--silence-ms 10000` (12 s, 2.3 GB).
