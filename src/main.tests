@@ -423,6 +423,53 @@ test "a line of spaces counts for the line numbers in messages" with scenarios {
   })
 }
 
+const ditto_fault = "this quote looks like a ditto mark, and would swallow the rows below it, "
+  + "so write the cell out or leave it empty"
+
+// Adds a column called note, with a ditto mark in the rows that begin with one of `starts`.
+fn with_dittos(text: Str, starts: [Str]) -> Text {
+  rows = text.lines()[1..].map(row => {
+    "{row},{if starts.any(start => row.starts_with(start)) { "\"" } else { "" }}\n"
+  })
+
+  "{text.lines()[0]},note\n{rows.join("")}"
+}
+
+test "ditto marks are refused in each table, and the earlier results stay" with scenarios {
+  (name, text, line) = each(
+    ("words.csv", with_dittos(demo_pronunciations, ["hart,", "hard,"]), 23),
+    ("trials.csv", with_dittos(demo_trials, ["3,", "4,"]), 4),
+    ("sounds.csv", with_dittos(demo_features, ["p,", "b,"]), 2),
+    ("counts.csv", with_dittos(demo_frequencies, ["hart,", "hard,"]), 23),
+    ("spares.csv", with_dittos("word\nzon\nhuis\n", ["zon", "huis"]), 2),
+  )
+  with_demo(() => {
+    expect run_command(with_spares).exit_code == 0
+    before = all_results(Output.all)
+
+    write_file(name, text)
+    stderr = "heard: {name}, line {line}: {ditto_fault}\n"
+    expect run_command(with_spares) == CommandResult { exit_code: 1, stderr }
+    expect all_results(Output.all) == before
+  })
+}
+
+test "ditto marks are refused in the middle of a row, between tabs" with scenarios {
+  trials = demo_trials
+    .replace("trial,", "trial,note,")
+    .replace("\n1,", "\n1,,")
+    .replace("\n2,", "\n2,checked,")
+    .replace("\n3,", "\n3,\",")
+    .replace("\n4,", "\n4,\",")
+    .replace("\n5,", "\n5,,")
+    .replace("\n6,", "\n6,,")
+  with_demo(() => {
+    write_file("trials.csv", trials.replace(",", "\t"))
+    stderr = "heard: trials.csv, line 4: {ditto_fault}\n"
+    expect run_command(usual) == CommandResult { exit_code: 1, stderr }
+  })
+}
+
 const demo_mended: List<Text> = [
   "Trial 1, kabel: recognized at 430 ms",
   "Trial 2, hamster: recognized at 450 ms",
