@@ -96,6 +96,40 @@ test "a table's cells are read back, however they're separated, quoted and space
   expect sheet.rows.map(row => row.cells) == expected.filter(cells => cells != ["", "", ""])
 }
 
+// What a person might type in a cell.
+table Typed    | text: Str {
+  word         | "kat"
+  nothing      | ""
+  empty_quotes | "\"\""
+  quoted       | "\"; a, b\""
+  long_note    | "\"een\ntwee\""
+  ditto        | "\""
+  spaced_ditto | " \" "
+  pasted_ditto | "\"\u{a0}"
+}
+
+type TypedRows = List<[Typed; 3]> where it.size <= 6
+
+test "a ditto mark never makes a row vanish, wherever it's typed" (rows: TypedRows) {
+  separator = each(",", ";", "\t", "|")
+  line_break = each("\n", "\r\n")
+  name_at = each(0..=3)
+
+  var text = ["a", "b", "c", "d"].join(separator), names = List<Text>()
+  for at, row in rows {
+    names.push("row {at}")
+    var cells = row.map(cell => Text(cell.text))
+    cells.insert(name_at, names[at])
+    text.add("{line_break}{cells.join(separator)}")
+  }
+
+  if rows.any(row => row.any(cell => cell is :ditto | :spaced_ditto | :pasted_ditto)) {
+    expect Sheet.parse(text) fails Refusal { line: some(_), .. }
+  } else {
+    expect Sheet.parse(text).rows.map(row => row.cells[name_at]) == names
+  }
+}
+
 table Blank | text: Str {
   empty     | ""
   spaces    | "   "
