@@ -23,6 +23,7 @@
     pictures change.
 12. `--window` only adds its own lines. Every table, and every other line, is the same with it as without.
 13. A figure of `--window` always covers my whole window, and never a shorter stretch.
+14. A ditto mark never makes a row vanish.
 
 ## Other rules
 - The network is the one in README.md. It's in the family of TRACE and Shortlist, but isn't either.
@@ -60,6 +61,8 @@
 - Only the first fault in the input is reported. A file that isn't UTF-8 counts as unreadable.
 - A row of empty cells is skipped, as is a line of nothing but spaces and tabs, even before the header.
   Both count for the line numbers in messages. Inside a quoted cell, such a line is part of the cell.
+- A lone ditto mark, which no later quote closes, gets the same message as a pair. Two in one row
+  make a quoted cell of what's between them, so that row is refused for its number of cells.
 - A symbolic link inside the `--out` folder may not lead out of it, whether it names an input or a
   result.
 - A run replaces the result files in its folder, each one whole. If it's stopped or can't save one

@@ -28,6 +28,11 @@ demo's frequencies are only illustrative, and the defaults weren't fitted to lis
 Each file is a UTF-8 table with a header row, separated by commas, semicolons, tabs or bars. A line
 that's empty, or has only spaces and tabs, is skipped.
 
+**Don't use `"` as a ditto mark.** It opens a quoted cell, which would swallow the rows below it. So a
+quoted cell that runs over several lines is refused if it begins, spaces aside, with a line break,
+comma, semicolon, tab or bar. To keep a real note like that, begin it with something else. A quote
+with text after it, as in `" too`, isn't taken for a ditto mark, and its cell runs to the next quote.
+
 | Option | Columns |
 |-|-|
 | `--features` | `sound`, `vowel` (yes or no), and one or more features. Every other column is a feature, left empty where it doesn't apply. So leave out notes and row numbers. A column that has values but no name is refused. |
@@ -207,8 +212,8 @@ Only tested:
   generated words, which include symbols with the same features. It doesn't depend on the order of
   the word list, or on sounds that haven't arrived. Each step is as exact in a list of 1,801 words as
   in a short one. A target that's played with no rivals follows the same steps.
-- Splitting a file into cells and skipping its blank lines, on generated tables. Reading the features'
-  values and the frequencies, and accepting every valid table, on examples.
+- Splitting a file into cells, refusing ditto marks and skipping blank lines, on generated tables.
+  Reading the features' values and the frequencies, and accepting every valid table, on examples.
 - Each option changes the setting that it names, and no other.
 - A disk that fails at any point leaves each result whole, and the message is true of the folder.
 - Choosing which words with no picture get a curve, on generated trials.

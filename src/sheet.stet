@@ -63,14 +63,52 @@ fn separator_of(text: Str) -> csv.Separator {
   csv.guess_separator(lines.join("\n").replace(" ", ""))
 }
 
+// A ditto mark is alone in its cell, so what comes after it ends the cell.
+fn follows_like_ditto(after: Str) -> Bool {
+  for char in after.chars {
+    if char is '\r' | '\n' | ',' | ';' | '\t' | '|' { return true }
+    if not char.is_space() { return false }
+  }
+
+  false
+}
+
+// Returns the position of the first quote that looks like a ditto mark, and stays open past the end
+// of its line.
+fn find_ditto_mark(text: Str) -> Size? {
+  var start = 0, is_in_quotes = false, is_doubled = false, suspect: Size? = none
+  for piece in text.split('"') {
+    if is_in_quotes {
+      if not is_doubled {
+        suspect = if follows_like_ditto(piece) { start - 1 } else { none }
+      }
+
+      if suspect is not none and piece.find_in(line_breaks) is not none { return suspect }
+    }
+
+    is_doubled = start > 0 and piece.is_empty()
+    is_in_quotes = not is_in_quotes
+    start += piece.size + 1
+  }
+
+  none
+}
+
+const ditto_message = "this quote looks like a ditto mark, and would swallow the rows below it, "
+  + "so write the cell out or leave it empty"
+
 // With `verbatim`, the same rows are read, but their cells keep their spaces and accents as
 // written.
 pub fn Sheet.parse(text: Str, verbatim: Bool = false) -> Sheet {
   emptied = with_blank_lines_emptied(text)
   separator = separator_of(emptied)
   strict = csv.repair(emptied, separator, csv.Leniency { trim_around_quotes: true })
+
+  // The reader only gets as far as a ditto mark. So it fails there, or at an earlier fault.
+  ditto = find_ditto_mark(strict)
+  readable = if ditto is some(at) { strict[..=at] } else { strict }
   {
-    var reader = csv.named_reader(strict, separator), rows = List<Row>()
+    var reader = csv.named_reader(readable, separator), rows = List<Row>()
     headings = reader.names
     reader.rename_columns(name => cleaned(name).lower_ascii())
     while reader.next() {
@@ -83,7 +121,13 @@ pub fn Sheet.parse(text: Str, verbatim: Bool = false) -> Sheet {
 
     Sheet { headings, columns: reader.names, rows, separator }
   } catch e {
-    fail Refusal { line: e.line, message: "{e.kind.message()}" }
+    is_at_ditto = ditto is not none
+      and e.line == readable.count("\n") + 1
+      and e.kind is :unclosed_quote | :wrong_cell_count
+    fail Refusal {
+      line: e.line,
+      message: if is_at_ditto { ditto_message } else { "{e.kind.message()}" },
+    }
   }
 }
 

@@ -17,7 +17,7 @@ test "spaces around a quoted cell make no difference" {
 test "notes of several lines aren't taken for a table with another separator" {
   sheet = Sheet.parse("word;note\nkat;\"een, twee\ndrie, vier\nvijf, zes\nzeven, acht\"\n")
   expect sheet.columns == ["word", "note"] and sheet.rows.size == 1
-  expect Sheet.parse("a,b,c\n,,\";\n\"\n\";\n\",\";\n\",\";\n\"").rows.size == 2
+  expect Sheet.parse("a,b,c\n,,\"x;\n\"\n\"x;\n\",\"x;\n\",\"x;\n\"").rows.size == 2
 }
 
 test "the rows settle a header that has two kinds of separator" {
@@ -66,6 +66,41 @@ test "a missing column is refused by name" {
   }
 }
 
+test "a ditto mark is refused at its own line, whatever comes after it" {
+  rows = each(
+    "x,\"\nx,\"\n",
+    "x, \" \r\nx, \" \r\n",
+    "x,\"\n",
+    "\",x\nx,\"\n",
+    "\",x\n\",\"\n",
+    "x,\"\nx,\"y\"\n",
+    "\",\"\"\n\",\"\"\n",
+    "x,x,\"\nx,x,\"\n",
+  )
+  expect Sheet.parse("a,b\n\n{rows}") fails Refusal { line: some(3), message: ditto_message }
+  expect Sheet.parse("a,b\n\"x\ny\",\"\nx,\"\n") fails Refusal {
+    line: some(3),
+    message: ditto_message,
+  }
+
+  expect Sheet.parse("a,\"\nx,\"\n") fails Refusal { line: some(1), message: ditto_message }
+}
+
+test "a fault before a ditto mark is the one that's reported" {
+  (row, kind) = each(("x", csv.ErrorKind.wrong_cell_count), ("x,5\"", csv.ErrorKind.bare_quote))
+  _ = Sheet.parse("a,b\n{row}\nx,\"\nx,\"\n") catch refusal {
+    expect refusal == Refusal { line: 2, message: "{kind.message()}" }
+    return
+  }
+
+  panic("the table is refused")
+}
+
+test "other quoted cells aren't taken for ditto marks" {
+  note = each(",", "; x", "x,\ny", "\"kort\"\nof lang", "\",\ny", "x\"\n\"y")
+  expect Sheet.parse("a,b\nx,\"{note.replace("\"", "\"\"")}\"\ny,z\n").rows[0].cells == ["x", note]
+}
+
 type Piece = letter | digit | comma | semicolon | tab | bar | quote | space | line_break
 
 fn Piece.text(self) -> Text { ["a", "1", ",", ";", "\t", "|", "\"", " ", "\n"][Int(self)] }
@@ -85,7 +120,36 @@ fn Cell.written(self, separator: Str) -> Text {
   "{if @has_space_before { " " } else { "" }}{text}{if @has_space_after { " " } else { "" }}"
 }
 
-test "a table's cells are read back, however they're separated, quoted and spaced" (rows: Rows) {
+fn looks_like_ditto(value: Str) -> Bool {
+  value.contains("\n")
+    and ["\n", ",", ";", "\t", "|"].any(start => value.replace(" ", "").starts_with(start))
+}
+
+// Returns the line on which the first of these rows' cells that looks like a ditto mark begins.
+fn ditto_line(rows: [List<Text>], first_line: Int) -> Int? {
+  var line = first_line
+  for cells in rows {
+    for cell in cells {
+      if looks_like_ditto(cell) { return line }
+      line += cell.count("\n")
+    }
+
+    line += 1
+  }
+
+  none
+}
+
+// Puts a letter before each cell that would be refused, so that the rest can still be read.
+fn without_dittos(rows: [[Cell; 3]]) -> List<List<Cell>> {
+  rows.map(row => row.map(cell => {
+    if not looks_like_ditto(cell.value()) { return cell }
+    Cell { ..cell, pieces: [Piece.letter] + cell.pieces.first_items(3) }
+  }))
+}
+
+test "a table's cells are read back, however they're separated, quoted and spaced" (drawn: Rows) {
+  rows = without_dittos(drawn)
   separator = each(",", ";", "\t", "|")
   header = each(["a", "b", "c"], ["\"a\"", " \"b\"", " \"c\" "]).join(separator)
   lines = rows.map(row => row.map(cell => cell.written(separator)).join(separator))
@@ -94,6 +158,21 @@ test "a table's cells are read back, however they're separated, quoted and space
   expected = rows.map(row => row.map(cell => Text(cell.value().trim())))
   expect sheet.columns == ["a", "b", "c"]
   expect sheet.rows.map(row => row.cells) == expected.filter(cells => cells != ["", "", ""])
+}
+
+test "a cell that looks like a ditto mark is refused with its line, and no other is" (rows: Rows) {
+  separator = each(",", ";", "\t", "|")
+  lines = rows.map(row => row.map(cell => cell.written(separator)).join(separator))
+  text = "{["a", "b", "c"].join(separator)}\n{lines.join("\n")}"
+  refusal: Refusal? = {
+    _ = Sheet.parse(text)
+    none
+  } catch e {
+    e
+  }
+
+  line = ditto_line(rows.map(row => row.map(cell => cell.value())), 2)
+  expect refusal == line.map(_ => Refusal { line, message: ditto_message })
 }
 
 // What a person might type in a cell.
@@ -186,14 +265,18 @@ type Notes = List<LongPieces> where it.size <= 4
 
 fn Sheet.all_cells(self) -> List<List<Text>> { [@headings] + @rows.map(row => row.cells) }
 
+// Only a table that was accepted is written back, so none of its cells looks like a ditto mark.
+fn accepted_cell(pieces: [Piece]) -> Text {
+  text = pieces.map(piece => piece.text()).join("")
+  if looks_like_ditto(text) { "a{text}" } else { text }
+}
+
 test "a table that's written back reads the same, whatever its own column holds" (
   heading: LongPieces,
   notes: Notes,
 ) {
-  var cells: List<List<Text>> = [["Trial", "Target", heading.map(piece => piece.text()).join("")]]
-  for note in notes {
-    cells.push(["1", "kat", note.map(piece => piece.text()).join("")])
-  }
+  var cells: List<List<Text>> = [["Trial", "Target", accepted_cell(heading)]]
+  for note in notes { cells.push(["1", "kat", accepted_cell(note)]) }
 
   sheet = Sheet {
     headings: cells[0],
