@@ -877,6 +877,20 @@ test "with spares, no result overwrites them or any other input" with scenarios 
   })
 }
 
+fn not_a_result(name: Str) -> CommandResult {
+  stderr = "heard: results/{name} isn't an earlier result, so move it or choose another --out\n"
+  CommandResult { exit_code: 2, stderr }
+}
+
+test "the researcher's own looks.csv isn't replaced, and nothing else is written" with scenarios {
+  own = "subject,time,x,y\n1,0,512,384\n"
+  with_demo(() => {
+    write_file("results/looks.csv", own)
+    expect run_command(usual) == not_a_result("looks.csv")
+    expect Output.all.filter_map(output => read_file("results/{output.file_name}")) == [own]
+  })
+}
+
 test "a faulty spare is refused, and the earlier results stay" with scenarios {
   (word, fault) = each(("giraf", "isn't in the pronunciation list"), ("zon", "is listed twice"))
   with_demo(() => {
