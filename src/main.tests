@@ -1,7 +1,7 @@
 // These tests run the real main on a simulated machine, with the demo's files.
 import system { FakeEnv }
 import server/scenarios {
-  CommandResult, check_concurrent, main_host, read_file, run_command, write_file,
+  CommandResult, check_concurrent, main_host, read_file, read_file_bytes, run_command, write_file,
 }
 import ./helpers {
   demo_features, demo_frequencies, demo_pronunciations, demo_spares, demo_trials, trials_header,
@@ -888,6 +888,75 @@ test "the researcher's own looks.csv isn't replaced, and nothing else is written
     write_file("results/looks.csv", own)
     expect run_command(usual) == not_a_result("looks.csv")
     expect Output.all.filter_map(output => read_file("results/{output.file_name}")) == [own]
+  })
+}
+
+// What may be in the folder under a result's name.
+table Found      | is_replaced: Bool {
+  empty          | true
+  earlier_result | true
+  heading_only   | true
+  with_cr_lf     | true
+  damaged_result | true
+  own_data       | false
+  own_column     | false
+  short_heading  | false
+  other_result   | false
+  after_blank    | false
+  after_bom      | false
+  blank          | false
+  not_text       | false
+}
+
+// `own` is this result's first line, and `other` is that of another one.
+fn Found.contents(self, own: Str, other: Str) -> List<u8> {
+  not_text: List<u8> = [0xff, 0xfe, 0]
+  match self {
+    :empty => []
+    :earlier_result => concat([own, "\nearlier\n"])
+    :heading_only => concat([own])
+    :with_cr_lf => concat([own, "\r\nearlier\r\n"])
+    :damaged_result => concat([own, "\n", not_text])
+    :own_data => concat(["subject,time,x,y\n1,0,512,384\n"])
+    :own_column => concat([own, ",x\nmine\n"])
+    :short_heading => concat([own.first_bytes(own.size - 1)])
+    :other_result => concat([other, "\n"])
+    :after_blank => concat(["\n", own, "\n"])
+    :after_bom => concat(["\u{feff}", own, "\n"])
+    :blank => concat(["\n"])
+    :not_text => not_text
+  }
+}
+
+fn result_bytes() -> List<List<u8>?> {
+  Output.all.map(output => read_file_bytes("results/{output.file_name}"))
+}
+
+test "apart from mended.csv, a file is only replaced if it's empty or begins as its result does"
+    with scenarios {
+  output = each(Output.all)
+  found = each(Found.all)
+  line = "{lists} --trials one.csv --spares spares.csv --out results --silence-ms 0 --rivals 0"
+  with_demo(() => {
+    expect run_command(line).exit_code == 0
+    wanted = result_bytes()
+    first_lines = all_results(Output.all).map(contents => Text(contents.lines()[0]))
+
+    // The others are results too, but not this run's, so it shows if any of them is replaced.
+    for at, other in Output.all {
+      write_file("results/{other.file_name}", "{first_lines[at]}\nearlier\n")
+    }
+
+    (own, other) = (first_lines[Int(output)], first_lines[(Int(output) + 1) % first_lines.size])
+    write_file("results/{output.file_name}", found.contents(own, other))
+    before = result_bytes()
+
+    ended = run_command(line)
+    if found.is_replaced or output is :mended {
+      expect ended.exit_code == 0 and result_bytes() == wanted
+    } else {
+      expect ended == not_a_result(output.file_name) and result_bytes() == before
+    }
   })
 }
 
