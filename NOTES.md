@@ -24,6 +24,7 @@
 12. `--window` only adds its own lines. Every table, and every other line, is the same with it as without.
 13. A figure of `--window` always covers my whole window, and never a shorter stretch.
 14. A ditto mark never makes a row vanish.
+15. Apart from mended.csv, no file is replaced unless it's empty or begins as that result does.
 
 ## Other rules
 - The network is the one in README.md. It's in the family of TRACE and Shortlist, but isn't either.
@@ -65,6 +66,8 @@
   make a quoted cell of what's between them, so that row is refused for its number of cells.
 - A symbolic link inside the `--out` folder may not lead out of it, whether it names an input or a
   result.
+- An earlier result's first line may end in CR LF, but otherwise has to match exactly, so one that a
+  spreadsheet saved with a byte-order mark is kept. So is a file that can't be read.
 - A run replaces the result files in its folder, each one whole. If it's stopped or can't save one
   of them, some may still be from the run before.
 - A spare that isn't in the pronunciation list, or is listed twice, is refused. One that's already in

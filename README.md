@@ -74,9 +74,15 @@ Times are in milliseconds from the start of the spoken word.
   no picture was above `--tolerance` and the target wasn't `--lead` ahead of it. Nobody is blamed if
   the target would stay undecided even with no rivals, as when `--lead` or `--hold-ms` is too high.
 
+A file in the `--out` folder is only replaced if it's empty, or its first line is the one that the
+program writes for that result. Otherwise the run stops, names the file and changes nothing.
+**mended.csv is the exception.** It has your own headings, so a run with `--spares` replaces it whatever
+it holds, unless it's one of that run's inputs.
+
 The exit code is 0 if the results were written, even if trials are spoiled. It's 1 for refused input,
-such as an unknown sound, 2 for a wrong option or an unreadable file, and 3 if writing failed.
-The message then says whether the results were saved, left untouched, or may be incomplete.
+such as an unknown sound, 2 for a wrong option, an unreadable file or one that may not be replaced,
+and 3 if writing failed. The message then says whether the results were saved, left untouched, or may
+be incomplete.
 
 ## Mean looks in a window
 Add `--window 300-700` to the command above, and each trial gets one more line, in report.html too:
@@ -199,7 +205,8 @@ Proved for every input:
   that begins at 200 ms or sooner.
 - **Files.** Nothing on disk changes until the four inputs and any spares have been accepted. A result
   is only saved under a name that was found not to be any of them. That doesn't cover a file that you
-  pipe in, or one that another program moves during the run.
+  pipe in, or one that another program moves during the run. Apart from mended.csv, a result is only
+  saved once what's under its name has passed the check of its first line. That check is only tested.
 
 Checked at run time, on every call:
 
@@ -215,6 +222,7 @@ Only tested:
 - Splitting a file into cells, refusing ditto marks and skipping blank lines, on generated tables.
   Reading the features' values and the frequencies, and accepting every valid table, on examples.
 - Each option changes the setting that it names, and no other.
+- Telling an earlier result from a file of your own, for each result and 13 kinds of contents.
 - A disk that fails at any point leaves each result whole, and the message is true of the folder.
 - Choosing which words with no picture get a curve, on generated trials.
 - The five rules for mending, against a plain version that reruns each changed trial

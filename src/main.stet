@@ -105,20 +105,23 @@ data Results {
   window: Window?,
 }
 
-fn Results.contents(self, output: Output) -> Text {
+fn Results.contents(self, output: Output, predictions: [Prediction]) -> Text {
   match output {
-    :competitors => tables.competitors(@predictions, @lexicon)
-    :activations => tables.activations(@predictions, @lexicon)
-    :recognition => tables.recognition(@predictions, @lexicon)
-    :looks => tables.looks(@predictions, @lexicon)
-    :spoilers => tables.spoilers(@predictions, @lexicon)
-    :report => report.page(@predictions, @mendings, @window, @lexicon)
+    :competitors => tables.competitors(predictions, @lexicon)
+    :activations => tables.activations(predictions, @lexicon)
+    :recognition => tables.recognition(predictions, @lexicon)
+    :looks => tables.looks(predictions, @lexicon)
+    :spoilers => tables.spoilers(predictions, @lexicon)
+    :report => report.page(predictions, @mendings, @window, @lexicon)
     :mended => {
       mendings = @mendings else panic("only a run with spares has this result")
-      tables.mended(@plan, @predictions, mendings, @lexicon)
+      tables.mended(@plan, predictions, mendings, @lexicon)
     }
   }
 }
+
+// A result's first line doesn't depend on the trials, so it's taken from one that has none.
+fn Results.first_line(self, output: Output) -> Text { @contents(output, []).cut('\n').0 }
 
 fn load<T: Owned>(path: Path, name: Str, parse: fn(Str) -> T fails Refusal) -> T {
   text = io.read_text(path) catch e {
@@ -144,6 +147,40 @@ fn refuse_to_overwrite(input: Path, outputs: [Output], folder: Path) {
   }
 }
 
+// Returns false if the path has a file that's neither empty nor begins with this line.
+fn may_replace(path: Path, first_line: Str) -> Bool {
+  // Reading a pipe would wait for its writer, and `io.save` refuses anything but a file.
+  found = io.stat(path) else return true
+  if found.kind is not :file { return true }
+
+  var start = List<u8>()
+  io.open(path).read_with(max_bytes: first_line.size + "\r\n".size, f: chunk => start.extend(chunk))
+  start.is_empty() or start.utf8_lossy().lines()[0] == first_line
+}
+
+// mended.csv has the researcher's own headings, so it can't be told from a file of theirs.
+fn refuse_to_replace_other_files(results: Results, outputs: [Output], folder: Path) {
+  claim if succeeds {
+    every output in outputs {
+      output is :mended
+        or may_replace(output.path(folder), results.first_line(output)) returned true
+    }
+  }
+
+  for output in outputs {
+    if output is :mended { continue }
+    path = output.path(folder)
+    is_replaceable = may_replace(path, results.first_line(output)) catch e {
+      fail Failure { exit_code: cannot_start, message: e.unquoted() }
+    }
+
+    if not is_replaceable {
+      message = "{path.display()} isn't an earlier result, so move it or choose another --out"
+      fail Failure { exit_code: cannot_start, message }
+    }
+  }
+}
+
 fn save_results(options: Options, results: Results) {
   // A file is only saved where none of the inputs was found.
   claim before io.save(path, _, _) {
@@ -152,6 +189,14 @@ fn save_results(options: Options, results: Results) {
       and io.is_same_file(options.frequencies.path(), path) returned false
       and io.is_same_file(options.trials.path(), path) returned false
       and if options.spares is some(file) { io.is_same_file(file.path(), path) returned false }
+  }
+
+  // Apart from mended.csv, it's also only saved where `may_replace` allowed that result.
+  claim before io.save(path, _, _) {
+    any output: Output {
+      path == output.path(options.out.path())
+        and (output is :mended or may_replace(path, results.first_line(output)) returned true)
+    }
   }
 
   claim never uses files except [files.read, io.make_folders, io.lock, io.save]
@@ -168,13 +213,14 @@ fn save_results(options: Options, results: Results) {
     refuse_to_overwrite(options.frequencies.path(), outputs, folder)
     refuse_to_overwrite(options.trials.path(), outputs, folder)
     if options.spares is some(file) { refuse_to_overwrite(file.path(), outputs, folder) }
+    refuse_to_replace_other_files(results, outputs, folder)
     lock
   } catch io.Error(e) {
     fail write_failure("no results were written", e)
   }
 
   for output in outputs {
-    io.save(output.path(folder), results.contents(output)) catch e {
+    io.save(output.path(folder), results.contents(output, results.predictions)) catch e {
       fail write_failure("the results may be incomplete", e)
     }
   }

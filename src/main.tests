@@ -1,4 +1,5 @@
 // These tests run the real main on a simulated machine, with the demo's files.
+import file_details
 import system { FakeEnv }
 import server/scenarios {
   CommandResult, check_concurrent, main_host, read_file, read_file_bytes, run_command, write_file,
@@ -891,6 +892,21 @@ test "the researcher's own looks.csv isn't replaced, and nothing else is written
   })
 }
 
+test "a file that can't be read isn't taken for an earlier result" with scenarios {
+  with_demo(() => {
+    write_file("results/looks.csv", "subject,time,x,y\n")
+    main_host().edit_disk(disk => {
+      with Fs, Disk, FileInfo, FileControl = edit disk {
+        file_details.chmod("results/looks.csv", 0o200)
+      }
+    })
+
+    ended = run_command(usual)
+    expect ended.exit_code == 2 and ended.stderr.starts_with("heard: results/looks.csv: ")
+    expect read_file("results/competitors.csv") is none
+  })
+}
+
 // What may be in the folder under a result's name.
 table Found      | is_replaced: Bool {
   empty          | true
@@ -1017,17 +1033,18 @@ test "wherever the disk fails, what's said of the results is true" with scenario
   with_demo(() => {
     expect run_command(line).exit_code == 0
     wanted = all_results(outputs)
-    for output in outputs { write_file("results/{output.file_name}", "earlier") }
+    earlier = wanted.map(contents => "{contents.lines()[0]}\nearlier")
+    for at, output in outputs { write_file("results/{output.file_name}", earlier[at]) }
 
     main_host().edit_disk(disk => { disk.failing_changes = [failing_change] })
     ended = run_command(line)
     found = all_results(outputs)
-    for at, contents in found { expect contents == wanted[at] or contents == "earlier" }
+    for at, contents in found { expect contents == wanted[at] or contents == earlier[at] }
 
     if ended.exit_code == 0 {
       expect found == wanted
     } else if ended.stderr.starts_with("heard: no results were written: ") {
-      expect ended.exit_code == 3 and found.all(contents => contents == "earlier")
+      expect ended.exit_code == 3 and found == earlier
     } else {
       expect ended.exit_code == 3
       expect ended.stderr.starts_with("heard: the results may be incomplete: ")

@@ -45,3 +45,19 @@ test "$(cat status)" = 3
 grep -q 'no results were written: linking/looks.csv' refusal
 test "$(ls linking)" = looks.csv
 test ! -e elsewhere.csv
+
+# The researcher's own file is kept, and nothing is added beside it.
+mkdir own
+printf 'subject,time,x,y\n' > own/report.html
+run_demo own 2> refusal
+test "$(cat status)" = 2
+grep -q "own/report.html isn't an earlier result" refusal
+test "$(ls -A own)" = report.html
+test "$(cat own/report.html)" = subject,time,x,y
+
+# A pipe with a result's name isn't waited for, or replaced.
+mkdir pipe
+mkfifo pipe/looks.csv
+run_demo pipe 2> refusal
+test "$(cat status)" = 3
+test -p pipe/looks.csv
