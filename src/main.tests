@@ -771,6 +771,20 @@ test "a trial that ends before the window does gets no figures" with scenarios {
   })
 }
 
+// Of the last three, only sabel is ever active, and only for part of the window.
+test "a picture that's more active for part of the window doesn't get less" with scenarios {
+  with_demo(() => {
+    trial = "1,vinger,haas,unrelated,klomp,unrelated,sabel,unrelated"
+    write_file("trials.csv", "{trials_header}\n{trial}\n")
+    write_file("results/looks.csv", "trial,word,role,time_ms,share\n1,kabel,target,0,0.2500\n")
+    write_file("results/spoilers.csv", "")
+    expect run_command("{usual} --window 300-700").stdout.lines() == [
+      "Trial 1, vinger: recognized at 380 ms",
+      "  looks 300-700 ms: vinger 89%, haas 4%, klomp 3%, sabel 4%",
+    ]
+  })
+}
+
 test "the mean looks follow the run's settings" with scenarios {
   with_demo(() => {
     expect run_demo_trials([2, 5], "--look-delay-ms 0 --focus 3 --window 140-440") == [
