@@ -101,7 +101,8 @@ pub fn mean_looks(looks: [List<Share>], curves: [List<Level>], window: Window) -
   divide(100, totals, activity)
 }
 
-// A picture that's the more active of two throughout the window never gets a smaller figure.
+// A picture that's never the less active of two in the window, and is at some time the more active,
+// never gets a smaller figure. Nor does the earlier of two that are equally active throughout.
 pub proof fn more_active_never_gets_less(
   looks: [List<Share>],
   curves: [List<Level>],
@@ -112,14 +113,12 @@ pub proof fn more_active_never_gets_less(
 ) {
   require are_looks_for(looks, curves, gaze), more < curves.size, less < curves.size
   require every step in window.from_ms / 10..window.to_ms / 10 + 1 {
+    followed(curves[more], step, gaze.delay_steps) >= followed(curves[less], step, gaze.delay_steps)
+  }
+
+  require more < less or any step in window.from_ms / 10..window.to_ms / 10 + 1 {
     followed(curves[more], step, gaze.delay_steps) > followed(curves[less], step, gaze.delay_steps)
   }
 
   claim if mean_looks(looks, curves, window) is some(percents) { percents[more] >= percents[less] }
-
-  (first, last) = (window.from_ms / 10, window.to_ms / 10)
-  if last < looks.size {
-    prove every shares in looks { shares.size == curves.size }
-    prove every step in first..last + 1 { looks[step][less] <= looks[step][more] }
-  }
 }

@@ -1,3 +1,5 @@
+import random
+import ./fit { Millionths }
 import ./looks { Focus, Gaze, looks_over_time }
 
 fn between(from_ms: Ms, to_ms: Ms) -> Window { Window { from_ms, to_ms } }
@@ -52,4 +54,36 @@ test "a picture that's more active throughout never gets less" (
   looks = looks_over_time(curves, Gaze { focus, delay_steps: 2 })
   percents = mean_looks(looks, curves, between(each(0, 20, 30), 40)) else panic("the window fits")
   expect percents.sum() == 100 and percents[3] >= percents[2]
+}
+
+// Three pictures are often equally active, and otherwise differ by a trace.
+fn curves_with_traces(edit rng: random.Rng, steps: Size) -> List<List<Level>> {
+  target = rng.below(4)
+  List.filled_by(4, at => List.filled_by(steps, _ => {
+    if at == target { return Millionths.units(rng.below(1_000_000)) }
+    Millionths.units(if rng.below(4) == 0 { rng.below(300) } else { 0 })
+  }))
+}
+
+test "the figures keep all their rules, however little the pictures differ" (seed: u32) {
+  var rng = random.new(seed)
+  for _ in 0..100 {
+    curves = curves_with_traces(edit rng, 5)
+    looks = looks_over_time(curves, Gaze { focus: 7, delay_steps: 2 })
+    percents = mean_looks(looks, curves, between(30, 60)) else panic("the window fits")
+    means = List.filled_by(4, at => F64(looks[3..=6].sum(shares => shares[at].units)) / 400.0)
+    expect percents.sum() == 100
+    for a in 0..4 {
+      expect F64(percents[a]) == means[a].floor() or F64(percents[a]) == means[a].ceil()
+      for b in 0..4 {
+        is_never_less = [1, 2, 3, 4].all(step => curves[a][step] >= curves[b][step])
+        if is_never_less and (a < b or curves[a][1..] != curves[b][1..]) {
+          expect percents[a] >= percents[b]
+        }
+
+        // The means are percents, in steps of 0.0025, so this is a difference of 0.0001 or more.
+        if means[a] - means[b] > 0.009 { expect percents[a] >= percents[b] }
+      }
+    }
+  }
 }
