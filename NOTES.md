@@ -1,17 +1,14 @@
 # Notes
 
-## Open question
-- Should the figures of `--window` add up to 100%? The ticket only says "a whole percent", and rounding
-  each by itself can give 99% or 101%, against rule 5. So they're made to add up, and a figure can then
-  be 1 off from what I'd get by rounding its mean by hand.
-
 ## Rules that must always hold
 1. A word is recognized only after it has held the required lead over every other word for the
    required time, and then at once. If none does, the trial stays undecided.
 2. A word is called an onset or a rhyme competitor exactly when its sounds make it one.
 3. An unknown sound symbol is refused, and never skipped or guessed.
 4. No trial passes as clean while one of its pictures competes in a way that I didn't plan.
-5. The four pictures' shares of looks add up to 100%, and a more active picture never gets less.
+5. The four pictures' shares of looks add up to 100%, and a more active picture never gets less. That goes
+   for a window's figures too, even if the picture is more active for only part of it, and equally
+   active for the rest.
 6. The listener doesn't know a sound before it arrives, and the order of my word list changes no
    word's activation.
 7. My input files, the spares included, are never overwritten, and input that's refused changes no
@@ -55,9 +52,8 @@
 - A window's figures are the means in looks.csv, rounded down, and then up for the largest remainders
   until they add up to 100%. A tie goes to the larger mean, then to the picture that was more active
   in the window (`--look-delay-ms` earlier), and then to the earlier one. So equal means may differ by 1%.
-- For a window, "more active" in rule 5 means at every time in it. Of two pictures that are equally active
-  for part of it, the 0.0001s above can give the earlier the larger mean, and so 1% more, even if the
-  other is a trace more active for the rest.
+- If that gives a more active picture the smaller figure, it trades figures with the less active one,
+  or with the nearest in mean if there are several. The other pictures keep theirs.
 - A window's times are plain digits, with no sign, spaces or unit. Leading zeros aren't printed.
 - Only the first fault in the input is reported. A file that isn't UTF-8 counts as unreadable.
 - A row of empty cells is skipped, as is a line of nothing but spaces and tabs, even before the header.

@@ -96,9 +96,14 @@ included, so `500-500` is a single moment. Both are multiples of 10, from 0 to 1
 most TO. The window changes nothing else.
 
 **The four figures always add up to 100%.** Each mean is rounded down, and then those with the largest
-remainders are rounded up. That's ordinary rounding whenever ordinary rounding adds up. Otherwise a
-figure is rounded the other way, so pictures with the same mean may differ by 1%: `--window 200-600`
-gives *klok 71%, sok 10%, muur 10%, vaas 9%*.
+remainders are rounded up. Where ordinary rounding wouldn't add up, a figure is thus rounded the other
+way, so pictures with the same mean may differ by 1%: `--window 200-600` gives *klok 71%, sok 10%,
+muur 10%, vaas 9%*.
+
+**A more active picture never gets a smaller figure.** That's one that's never less active than the
+other in the window (`--look-delay-ms` earlier), and is more active at some time in it. Its mean in
+looks.csv can still be the smaller, by under 0.0001, and it's then rounded up in the other's place. Of
+two pictures that are equally active throughout, the earlier is favored.
 
 A figure never covers less than your whole window. A trial that ends too soon gets none, as trial 5
 does with `--window 200-1520`. A larger `--silence-ms` makes the trials longer.
@@ -198,11 +203,11 @@ Proved for every input:
   step 7 gives in floating point. A more active picture never gets a smaller share, which rests on a
   check at run time (below).
 - **Windows.** A trial gets figures exactly when its looks last to the window's end. They're never
-  negative, and add up to 100%. Each is its mean over the whole window, rounded down or up, and moving
-  1% from one picture to another wouldn't bring them nearer. A larger mean never gets a smaller figure.
-  Nor does a more active picture, but only if it's more active at every time in the window
-  (`--look-delay-ms` earlier). All pictures start out equal, so by default that leaves out any window
-  that begins at 200 ms or sooner.
+  negative, and add up to 100%. Each is its mean over the whole window, rounded down or up. A more
+  active picture never gets a smaller figure, even if it's equally active for part of the window. Nor
+  does the earlier of two that are equally active throughout, or a mean that's over 0.0001 larger.
+  Leaving aside any two pictures whose means go against those first two rules, a larger mean never gets
+  a smaller figure, and moving 1% from one picture to another wouldn't bring them nearer.
 - **Files.** Nothing on disk changes until the four inputs and any spares have been accepted. A result
   is only saved under a name that was found not to be any of them. That doesn't cover a file that you
   pipe in, or one that another program moves during the run. Apart from mended.csv, a result is only

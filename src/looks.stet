@@ -54,7 +54,8 @@ fn most_owed(owed: [i128], weights: [Size], activity: [Int]) -> Size {
 
   claim result < owed.size
   claim every at in 0..owed.size {
-    (owed[at], weights[at], activity[at]) <= (owed[result], weights[result], activity[result])
+    (owed[at], weights[at], activity[at], -at)
+      <= (owed[result], weights[result], activity[result], -result)
   }
 
   var best = 0
@@ -67,11 +68,12 @@ fn most_owed(owed: [i128], weights: [Size], activity: [Int]) -> Size {
   best
 }
 
-// A heavier picture never has fewer parts, and nor has the more active of two that weigh the same.
+// A heavier picture never has fewer parts. Of two that weigh the same, nor has the more active, or
+// else the earlier.
 pub spec fn are_ranked(parts: [Int], weights: [Size], activity: [Int]) -> Bool {
   parts.size == weights.size and parts.size == activity.size and every a in 0..parts.size {
     every b in 0..parts.size {
-      if (weights[a], activity[a]) > (weights[b], activity[b]) { parts[a] >= parts[b] }
+      if (weights[a], activity[a], -a) > (weights[b], activity[b], -b) { parts[a] >= parts[b] }
     }
   }
 }

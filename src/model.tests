@@ -208,5 +208,25 @@ pub fn model_percents(shares: [List<Int>], activations: [List<Int>]) -> List<Int
     .filled_by(4, at => at)
     .sorted_by(at => (-(totals[at] % one_percent), -totals[at], -activations[at].sum(), at))
   for at in queue.first_items(100 - percents.sum()) { percents[at] += 1 }
-  percents
+
+  // The best placed of the pictures that are wronged trades with the worst placed that wrongs it.
+  loop {
+    var trades = List<(Int, Int)>()
+    for more in queue {
+      for less in reverse queue {
+        gaps = List.filled_by(
+          activations[more].size,
+          step => activations[more][step] - activations[less][step],
+        )
+        if gaps.all(gap => gap >= 0)
+            and gaps.any(gap => gap > 0)
+            and percents[more] < percents[less] {
+          trades.push((more, less))
+        }
+      }
+    }
+
+    (more, less) = trades.first() else return percents
+    percents.swap(more, less)
+  }
 }

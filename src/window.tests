@@ -44,6 +44,17 @@ test "of equal means, the picture that was more active and then the earlier is r
   expect mean_looks(looks, curves, between(each(0, 20), 20)) == [91, 4, 5]
 }
 
+// These looks have means of 89.14% and about 3.62%, so two of the last three are rounded up.
+test "a more active picture trades figures with the nearest less active one, and no other" {
+  looks: List<List<Share>> = [[0.8914, 0.0362, 0.0362, 0.0362], [0.8915, 0.0362, 0.0362, 0.0361]]
+  target: List<Level> = [0.5, 0.5]
+
+  // The last is more active than both of the two before it, and then than just the first of them.
+  expect mean_looks(looks, [target, [0, 0], [0, 0], [0.000002, 0]], between(0, 10)) == [89, 4, 3, 4]
+  expect mean_looks(looks, [target, [0, 0], [0, 0.000001], [0.000002, 0]], between(0, 10))
+    == [89, 3, 4, 4]
+}
+
 // The last picture is only just more active than the one before, so their shares are often equal.
 test "a picture that's more active throughout never gets less" (
   others: [[Level; 3]; 2],

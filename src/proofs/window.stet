@@ -22,3 +22,113 @@ proof fn sums_differ(totals: [Int], rest: [Int], shares: [Share]) {
 
   if totals.size > 0 { sums_differ(totals[1..], rest[1..], shares[1..]) }
 }
+
+spec fn is_ordering(priority: [List<Bool>], count: Int) -> Bool {
+  priority.size == count
+    and (every a, row in priority { row.size == count and row[a] })
+    and every a in 0..count {
+      every b in 0..count {
+        every c in 0..count {
+          if priority[a][b] and priority[b][c] { priority[a][c] }
+        }
+      }
+    }
+}
+
+// A figure only falls to that of a picture with priority over it, and only rises the other way.
+spec fn are_from_trades(percents: [Int], rounded: [Int], priority: [List<Bool>]) -> Bool {
+  percents.size == rounded.size and every at, percent in percents {
+    (any above in 0..rounded.size { priority[above][at] and rounded[above] <= percent })
+      and any below in 0..rounded.size { priority[at][below] and percent <= rounded[below] }
+  }
+}
+
+// A share that's never more than 0.0001 behind another has a mean that isn't either.
+proof fn totals_are_close(looks: [List<Share>], a: Int, b: Int) {
+  require every shares in looks { 0 <= a < shares.size and 0 <= b < shares.size }
+
+  claim if every shares in looks { shares[a].units + 1 >= shares[b].units } {
+    looks.sum(shares => shares[b].units) - looks.sum(shares => shares[a].units) <= looks.size
+  }
+
+  if looks.size > 0 { totals_are_close(looks[1..], a, b) }
+}
+
+// Of four pictures, none is rounded by more than 0.75%. A trade is with a picture whose mean is
+// at most 0.01% further off, so it still leaves the figure less than 1% from its own.
+proof fn trades_stay_near(
+  percents: [Int],
+  rounded: [Int],
+  totals: [Size],
+  priority: [List<Bool>],
+  times: Int,
+) {
+  require rounded.size == 4, totals.size == 4, times > 0, is_ordering(priority, 4)
+  require rounded.sum() == 100, totals.sum() == 10_000 * times
+  require are_from_trades(percents, rounded, priority)
+  require every a in 0..4 {
+    every b in 0..4 {
+      100 * (totals[a] - totals[b]) - (rounded[a] - rounded[b]) * totals.sum() <= totals.sum()
+        and if priority[a][b] { totals[b] - totals[a] <= times }
+    }
+  }
+
+  claim every at in 0..4 {
+    (totals[at] - percents[at] * 100 * times).abs() < 100 * times
+  }
+
+  claim every a in 0..4 {
+    every b in 0..4 {
+      if totals[a] - totals[b] > times { percents[a] >= percents[b] }
+    }
+  }
+
+  prove rounded[0] + rounded[1] + rounded[2] + rounded[3] == 100
+  prove totals[0] + totals[1] + totals[2] + totals[3] == 10_000 * times
+  prove every at in 0..4 { (totals[at] - rounded[at] * 100 * times).abs() <= 75 * times }
+  prove every a in 0..4 {
+    every b in 0..4 {
+      if rounded[a] < rounded[b] { totals[a] <= totals[b] }
+    }
+  }
+
+  // Two separate trades can't undo the order, since four means that close are all rounded to 25%.
+  prove every at in 0..4 {
+    if every other in 0..4 { (totals[at] - totals[other]).abs() <= 3 * times } { rounded[at] == 25 }
+  }
+}
+
+// A curve that's never below another has as much activity in all, and more unless they're equal.
+proof fn activity_follows(a: [Level], b: [Level], window: Window, delay: Int) {
+  claim if is_never_less_active(a, b, window, delay) {
+    activity_in(window, a, delay) >= activity_in(window, b, delay)
+      and (is_never_less_active(b, a, window, delay)
+        or activity_in(window, a, delay) > activity_in(window, b, delay))
+  }
+
+  gaps_add_up(a, b, window.from_ms / 10, window.to_ms / 10 + 1, delay)
+}
+
+proof fn gaps_add_up(a: [Level], b: [Level], from: Int, to: Int, delay: Int) {
+  decreases to - from
+
+  claim if every step in from..to { followed(a, step, delay) >= followed(b, step, delay) } {
+    gap = range_list(from, to).sum(step => followed(a, step, delay))
+      - range_list(from, to).sum(step => followed(b, step, delay))
+    gap >= 0
+      and every step in from..to { followed(a, step, delay) - followed(b, step, delay) <= gap }
+  }
+
+  if from < to { gaps_add_up(a, b, from, to - 1, delay) }
+}
+
+// Equally active pictures weigh the same, and each share is within 0.0001 of its weight's part.
+proof fn shares_are_in_step(shares: [Share], activations: [Level], focus: Focus) {
+  require are_shares_for(shares, activations, focus)
+
+  claim every a in 0..shares.size {
+    every b in 0..shares.size {
+      if activations[a] >= activations[b] { shares[a].units + 1 >= shares[b].units }
+    }
+  }
+}
