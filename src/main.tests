@@ -495,6 +495,28 @@ test "the demo's spares mend two of its three spoiled trials" with scenarios {
   })
 }
 
+const sourced_spares =
+  "word;Bron (auteur, jaar, pagina)\n" + "zon;Snodgrass, 1980, p. 12\nhuis;Snodgrass, 1980, p. 13\n"
+
+const annotated_trials = "{trials_header.replace(",", ";")};Duur, ms\n"
+  + "1;kabel;kamer;onset;sabel;rhyme;vis;unrelated;\n"
+  + "2;hamster;ham;onset;fiets;unrelated;leeuw;unrelated;\"eerst 400, nu 420\nlater 440\"\n"
+  + "3;klok;sok;rhyme;muur;unrelated;vaas;unrelated;\",\"\n"
+  + "4;konijn;koning;onset;trein;unrelated;appel;unrelated;\"\"\"kort\"\"\nof lang\"\n"
+  + "5;boom;boot;onset;bed;unrelated;jas;unrelated;\n"
+  + "6;hart;harp;onset;deur;unrelated;fiets;unrelated;\n"
+
+test "other separators in a table don't get it refused" with scenarios {
+  spares = sourced_spares.replace(";", each(";", "\t"))
+  trials = each(Text(demo_trials), demo_trials.replace(",", ",\t"), Text(annotated_trials))
+  with_demo(() => {
+    write_file("spares.csv", spares)
+    write_file("trials.csv", trials)
+    expect run_command(with_spares)
+      == CommandResult { exit_code: 0, stdout: "{demo_mended.join("\n")}\n" }
+  })
+}
+
 test "spares add their lines to the report, and change nothing else in the results" with scenarios {
   with_demo(() => {
     expect run_command(usual).exit_code == 0
