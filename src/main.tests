@@ -5,7 +5,8 @@ import server/scenarios {
   CommandResult, check_concurrent, main_host, read_file, read_file_bytes, run_command, write_file,
 }
 import ./helpers {
-  demo_features, demo_frequencies, demo_pronunciations, demo_spares, demo_trials, trials_header,
+  demo_features, demo_frequencies, demo_lexicon, demo_pronunciations, demo_spares, demo_trials,
+  trials_header,
 }
 import ./model {
   Entries, Entry, entry_rows, model_frames, model_percents, model_reasons, model_relation,
@@ -515,6 +516,49 @@ test "other separators in a table don't get it refused" with scenarios {
     expect run_command(with_spares)
       == CommandResult { exit_code: 0, stdout: "{demo_mended.join("\n")}\n" }
   })
+}
+
+table Mark  | text: Str {
+  letter    | "a"
+  space     | " "
+  comma     | ","
+  semicolon | ";"
+  tab       | "\t"
+  bar       | "|"
+}
+
+type Marks = List<Mark> where it.size <= 12
+
+// Rewrites one of the demo's tables with another separator, and with a column of one's own. Its
+// cells all have the same marks as its heading, which is what most misleads a guess.
+fn with_own_column(text: Str, separator: Str, marks: [Mark], is_first: Bool) -> Text {
+  own = "x{marks.map(mark => mark.text).join("").replace(separator.first_bytes(1), "")}x"
+  lines = text.lines().map(line => {
+    cells = line.replace(",", separator).replace(".", if separator == ";" { "," } else { "." })
+    if is_first { "{own}{separator}{cells}\n" } else { "{cells}{separator}{own}\n" }
+  })
+
+  lines.join("")
+}
+
+test "each table is read the same, whatever other separators a column of one's own holds" (
+  marks: Marks,
+  is_first: Bool,
+) {
+  separator = each(",", ";", "\t", "|", ",\t")
+  lexicon = demo_lexicon()
+  sounds = Inventory.read(with_own_column(demo_features, separator, marks, is_first)).sounds
+  expect sounds.map(sound => sound.symbol) == lexicon.inventory.sounds.map(sound => sound.symbol)
+
+  frequencies = read_frequencies(with_own_column(demo_frequencies, separator, marks, is_first))
+  expect frequencies == read_frequencies(demo_frequencies)
+
+  words = with_own_column(demo_pronunciations, separator, marks, is_first)
+  expect Lexicon.read(words, lexicon.inventory, frequencies).words == lexicon.words
+  expect read_trials(with_own_column(demo_trials, separator, marks, is_first), lexicon)
+    == read_trials(demo_trials, lexicon)
+  expect read_spares(with_own_column(demo_spares, separator, marks, is_first), lexicon)
+    == read_spares(demo_spares, lexicon)
 }
 
 test "spares add their lines to the report, and change nothing else in the results" with scenarios {
