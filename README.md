@@ -25,8 +25,9 @@ Open tmp/results/report.html to see the curves. `--help` lists the settings and 
 demo's frequencies are only illustrative, and the defaults weren't fitted to listeners' data.
 
 ## Input
-Each file is a UTF-8 table with a header row, separated by commas, semicolons, tabs or bars. A line
-that's empty, or has only spaces and tabs, is skipped.
+Each file is a UTF-8 table with a header row, separated by commas, semicolons, tabs or bars. If just
+one of those gives the header the columns below, it's the separator, and otherwise the rows settle it.
+A line that's empty, or has only spaces and tabs, is skipped.
 
 **Don't use `"` as a ditto mark.** It opens a quoted cell, which would swallow the rows below it. So a
 quoted cell that runs over several lines is refused if it begins, spaces aside, with a line break,
@@ -224,8 +225,9 @@ Only tested:
   generated words, which include symbols with the same features. It doesn't depend on the order of
   the word list, or on sounds that haven't arrived. Each step is as exact in a list of 1,801 words as
   in a short one. A target that's played with no rivals follows the same steps.
-- Splitting a file into cells, refusing ditto marks and skipping blank lines, on generated tables.
-  Reading the features' values and the frequencies, and accepting every valid table, on examples.
+- Finding a file's separator, splitting it into cells, refusing ditto marks and skipping blank lines,
+  on generated tables. Reading the features' values and the frequencies, and accepting every valid
+  table, on examples.
 - Each option changes the setting that it names, and no other.
 - Telling an earlier result from a file of your own, for each result and 13 kinds of contents.
 - A disk that fails at any point leaves each result whole, and the message is true of the folder.

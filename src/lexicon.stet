@@ -27,7 +27,7 @@ fn parse_frequency(cell: Str, has_decimal_comma: Bool) -> Frequency? {
 }
 
 pub fn read_frequencies(text: Str) -> Map<Text, Frequency> {
-  sheet = Sheet.parse(text)
+  sheet = Sheet.parse(text, ["word", "frequency"])
   word_column = sheet.column("word")
   frequency_column = sheet.column("frequency")
   has_decimal_comma = sheet.separator == ';'
@@ -44,6 +44,8 @@ pub fn read_frequencies(text: Str) -> Map<Text, Frequency> {
   frequencies
 }
 
+const word_columns: List<Text> = ["word", "sounds"]
+
 pub fn Lexicon.read(
   text: Str,
   take inventory: Inventory,
@@ -52,7 +54,7 @@ pub fn Lexicon.read(
 ) -> Lexicon {
   // Each row becomes a word, with its own sounds and frequency. So a faulty row is never skipped.
   claim if succeeds {
-    Sheet.parse(text) returns parsed
+    Sheet.parse(text, word_columns) returns parsed
       and result.inventory == old inventory
       and result.words.size == parsed.rows.size
       and every id, word in result.words {
@@ -67,12 +69,12 @@ pub fn Lexicon.read(
 
   // Unless a guess was asked for, no word's stress is one, whether or not it will be pictured.
   claim if succeeds and not assume_first_stress {
-    Sheet.parse(text) returns parsed and every id, word in result.words {
+    Sheet.parse(text, word_columns) returns parsed and every id, word in result.words {
       word.pronunciation.has_certain_stress(parsed.cell(id, "sounds").word_list(), result.inventory)
     }
   }
 
-  sheet = Sheet.parse(text)
+  sheet = Sheet.parse(text, word_columns)
   word_column = sheet.column("word")
   sounds_column = sheet.column("sounds")
 

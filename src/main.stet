@@ -18,7 +18,7 @@ import ./sounds { Inventory }
 import ./spares { read_spares }
 import ./summary
 import ./tables
-import ./trials { read_trials }
+import ./trials { read_trials, trial_columns }
 import ./window { Window }
 
 // Predicts how words compete while one is heard, in trials with four pictures.
@@ -263,7 +263,7 @@ fn run(options: Options) {
   })
 
   (trials, plan) = load(options.trials.path(), options.trials.text(), text => {
-    (read_trials(text, lexicon), Sheet.parse(text, verbatim: true))
+    (read_trials(text, lexicon), Sheet.parse(text, trial_columns, verbatim: true))
   })
 
   spares: List<WordId> = match options.spares {

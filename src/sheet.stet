@@ -52,11 +52,28 @@ fn unquoted_header(text: Str) -> Text {
   header
 }
 
-// The header decides, unless it has several kinds of separator outside quotes, or none.
-fn separator_of(text: Str) -> csv.Separator {
+fn strict_csv(text: Str, separator: csv.Separator) -> Text {
+  csv.repair(text, separator, csv.Leniency { trim_around_quotes: true })
+}
+
+fn column_name(heading: Str) -> Text { cleaned(heading).lower_ascii() }
+
+fn has_columns(text: Str, separator: csv.Separator, needed: [Text]) -> Bool {
+  strict = strict_csv(text, separator)
+  var reader = csv.reader(strict, separator)
+  _ = reader.next() catch _ { return false }  // The header's quotes don't suit this separator.
+  needed.all(name => reader.row.any(heading => column_name(heading) == name))
+}
+
+// The header decides, if it has just one kind of separator outside quotes, or just one that gives
+// it the columns that are needed. Otherwise the rows do.
+fn separator_of(text: Str, needed: [Text]) -> csv.Separator {
   header = unquoted_header(text)
   present = separators.filter(separator => header.has(separator))
   if present.size == 1 { return present[0] }
+
+  fitting = present.filter(separator => has_columns(text, separator, needed))
+  if fitting.size == 1 { return fitting[0] }
 
   // A space beside a quoted cell would mislead the guess.
   lines = text.split('\n').filter(line => line != "" and line != "\r")
@@ -97,12 +114,12 @@ fn find_ditto_mark(text: Str) -> Size? {
 const ditto_message = "this quote looks like a ditto mark, and would swallow the rows below it, "
   + "so write the cell out or leave it empty"
 
-// With `verbatim`, the same rows are read, but their cells keep their spaces and accents as
-// written.
-pub fn Sheet.parse(text: Str, verbatim: Bool = false) -> Sheet {
+// `needed` names the columns that the table must have, which helps to find its separator. With
+// `verbatim`, the same rows are read, but their cells keep their spaces and accents as written.
+pub fn Sheet.parse(text: Str, needed: [Text] = [], verbatim: Bool = false) -> Sheet {
   emptied = with_blank_lines_emptied(text)
-  separator = separator_of(emptied)
-  strict = csv.repair(emptied, separator, csv.Leniency { trim_around_quotes: true })
+  separator = separator_of(emptied, needed)
+  strict = strict_csv(emptied, separator)
 
   // The reader only gets as far as a ditto mark. So it fails there, or at an earlier fault.
   ditto = find_ditto_mark(strict)
@@ -110,7 +127,7 @@ pub fn Sheet.parse(text: Str, verbatim: Bool = false) -> Sheet {
   {
     var reader = csv.named_reader(readable, separator), rows = List<Row>()
     headings = reader.names
-    reader.rename_columns(name => cleaned(name).lower_ascii())
+    reader.rename_columns(column_name)
     while reader.next() {
       cells = reader.row.map(cell => cleaned(cell))
 
@@ -137,8 +154,8 @@ pub fn Sheet.column(self, name: Str) -> Size {
     else fail Refusal { line: none, message: "there is no column called \"{name}\"" }
 }
 
-pub fn Sheet.set(edit self, row: Size, column_name: Str, cell: Str) {
-  column = @columns.find_where(name => name == column_name) else panic("the table has this column")
+pub fn Sheet.set(edit self, row: Size, name: Str, cell: Str) {
+  column = @columns.find_where(found => found == name) else panic("the table has this column")
   @rows[row].cells[column] = cell
 }
 

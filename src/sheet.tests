@@ -25,6 +25,21 @@ test "the rows settle a header that has two kinds of separator" {
   expect sheet.columns == ["word", "n", "a, b, c, d"]
 }
 
+test "the columns that are needed settle it first, if just one separator gives them" {
+  expect Sheet.parse("\"Word\" ;a,b,c\nkat;x,y,z\n", ["word"]).separator == ';'
+
+  // The first is given by neither separator, and the second by both.
+  expect Sheet.parse("word;a,b,word\nkat;x,y,z\n", [each("sounds", "word")]).separator == ','
+  expect Sheet.parse("word;a;b,word\nkat;x;y,z\n", [each("sounds", "word")]).separator == ';'
+}
+
+test "a heading that's repeated is reported, and doesn't change the separator" {
+  expect Sheet.parse("word;a,b,c,d;word\nkat;w,x,y,z;kat\n", ["word"]) fails Refusal {
+    line: some(1),
+    ..,
+  }
+}
+
 test "separators inside a quoted heading have no say" {
   expect Sheet.parse("Trial,Target,\"\t\t;\"\n").columns == ["trial", "target", ";"]
   expect Sheet.parse("\r\n\"a;b;\nc;d\",word\n\"x;y\nz;w\",kat\n").separator == ','

@@ -15,10 +15,12 @@ pub data UnknownSound { symbol: Text }
 // IPA's mark for primary stress, and the apostrophe that ASCII alphabets use for it.
 pub const stress_marks: List<Text> = ["ˈ", "'"]
 
+const sound_columns: List<Text> = ["sound", "vowel"]
+
 // Every column but `sound` and `vowel` is a feature.
 pub fn Inventory.read(text: Str) -> Inventory {
   claim if succeeds {
-    Sheet.parse(text) returns parsed
+    Sheet.parse(text, sound_columns) returns parsed
       and result.sounds.size == parsed.rows.size
       and every id, sound in result.sounds {
         sound.symbol == parsed.cell(id, "sound")
@@ -26,7 +28,7 @@ pub fn Inventory.read(text: Str) -> Inventory {
       }
   }
 
-  sheet = Sheet.parse(text)
+  sheet = Sheet.parse(text, sound_columns)
   symbol_column = sheet.column("sound")
   vowel_column = sheet.column("vowel")
 

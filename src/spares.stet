@@ -6,17 +6,19 @@ import ./pronunciation { OnsetSize }
 import ./sheet { Sheet }
 import ./trials { Picture, word_in }
 
+const spare_columns: List<Text> = ["word"]
+
 // Returns the spares in the order of their rows.
 pub fn read_spares(text: Str, lexicon: Lexicon) -> List<WordId> {
   claim if succeeds {
-    Sheet.parse(text) returns parsed
+    Sheet.parse(text, spare_columns) returns parsed
       and result.size == parsed.rows.size
       and every row, spare in result { lexicon.spells(spare, parsed.cell(row, "word")) }
   }
 
   claim if succeeds { result.all_distinct(spare => spare) }
 
-  sheet = Sheet.parse(text)
+  sheet = Sheet.parse(text, spare_columns)
   column = sheet.column("word")
 
   var spares = List<WordId>(), seen = Set<WordId>()

@@ -71,14 +71,18 @@ pub spec fn Picture.is_written_as(self, word: [u8], role: [u8], lexicon: Lexicon
   lexicon.spells(@word, word) and @planned.name == role.lower_ascii()
 }
 
+pub const trial_columns: List<Text> = [
+  "trial", "target", "picture2", "role2", "picture3", "role3", "picture4", "role4",
+]
+
 pub fn read_trials(text: Str, lexicon: Lexicon) -> List<Trial> {
   claim if succeeds {
-    Sheet.parse(text) returns parsed
+    Sheet.parse(text, trial_columns) returns parsed
       and result.size == parsed.rows.size
       and every row, trial in result { trial.is_written_in(parsed, row, lexicon) }
   }
 
-  sheet = Sheet.parse(text)
+  sheet = Sheet.parse(text, trial_columns)
   name_column = sheet.column("trial")
   target_column = sheet.column("target")
   second = (sheet.column("picture2"), sheet.column("role2"))
