@@ -425,6 +425,32 @@ test "a line of spaces counts for the line numbers in messages" with scenarios {
   })
 }
 
+test "rows of empty cells are skipped, wherever they stand and however long they are"
+    with scenarios {
+  trials = demo_trials.replace("\n3,", "\n,,\n3,")
+  with_demo(() => {
+    plain = run_command(with_spares)
+    before = all_results(Output.all)
+
+    write_file("sounds.csv", ",,,,,,,,\n{demo_features}")
+    write_file("words.csv", ";\n\n;\n{demo_pronunciations.replace(",", ";")}")
+    write_file("counts.csv", " , \n{demo_frequencies}")
+    write_file("trials.csv", ",,,,,,,\n{trials},,,,,,,,,,,\n")
+    write_file("spares.csv", ";;\n{demo_spares},\n")
+    expect run_command(with_spares) == plain and all_results(Output.all) == before
+  })
+}
+
+test "rows of empty cells count for the line numbers in messages" with scenarios {
+  trials = ",,,,,,,\n{trials_header}\n,,\n1,kabel,kamer,onset,sabel,rhyme,vis,unrelated\n"
+    + ",,,,,,,,,,\n2,giraf,ham,onset,fiets,unrelated,leeuw,unrelated\n"
+  with_demo(() => {
+    write_file("trials.csv", trials)
+    stderr = "heard: trials.csv, line 6: \"giraf\" isn't in the pronunciation list\n"
+    expect run_command(usual) == CommandResult { exit_code: 1, stderr }
+  })
+}
+
 const ditto_fault = "this quote looks like a ditto mark, and would swallow the rows below it, "
   + "so write the cell out or leave it empty"
 
