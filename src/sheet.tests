@@ -267,6 +267,51 @@ test "blank lines change only the line numbers, and stay in a quoted cell" (
   expect sheet.columns == columns and sheet.rows == expected
 }
 
+table EmptyCell | text: Str {
+  nothing       | ""
+  space         | " "
+  no_break      | "\u{a0}"
+  quotes        | "\"\""
+  spaced_quotes | " \" \" "
+}
+
+table Between | text: Str {
+  comma       | ","
+  semicolon   | ";"
+  tab         | "\t"
+  bar         | "|"
+}
+
+type EmptyCells = List<EmptyCell> where 1 <= it.size <= 9
+data EmptyRow { cells: EmptyCells, between: Between }
+type EmptyRows = List<EmptyRow> where it.size <= 3
+
+// The separators of all but the first of these are left to the guess.
+const three_row_tables: List<List<Text>> = [
+  ["a_b_c", "1_\"x\n_\n,,\ny\"_", "_2_"],
+  ["a_b,c;d_e", "1_x_2", "3_y_4"],
+  ["a", "1", "2"],
+]
+
+test "rows of empty cells change only the line numbers" (added: [EmptyRows; 4]) {
+  separator = each(Between.all).text
+  line_break = each("\n", "\r\n")
+  rows = each(three_row_tables).map(row => row.replace("_", separator))
+  plain = Sheet.parse(rows.join(line_break))
+
+  var text = "", expected = copy plain
+  for at, empty_rows in added {
+    for row in empty_rows {
+      text.add(row.cells.map(cell => cell.text).join(row.between.text) + line_break)
+    }
+
+    if 1 <= at <= 2 { expected.rows[at - 1].line = text.count("\n") + 1 }
+    if at <= 2 { text.add(rows[at] + line_break) }
+  }
+
+  expect Sheet.parse(text) == expected
+}
+
 test "a table is written back with commas, and with its capitals, spaces and accents" {
   text = "\u{feff}Word; My Note;\r\n\r\nkat;\" 1,5 \"\"x\"\"\";\r\n;;\r\nrat; Cafe\u{301};=1\r\n"
   var sheet = Sheet.parse(text, verbatim: true)
