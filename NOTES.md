@@ -14,7 +14,7 @@
 7. My input files, the spares included, are never overwritten, and input that's refused changes no
    earlier results.
 8. Unless I give `--assume-first-stress`, no result rests on a guess about which vowel is stressed.
-9. Adding blank lines between a table's rows changes no result.
+9. Adding blank lines or rows of empty cells to a table changes no result.
 10. A trial that's called mended is clean when I run mended.csv with the same lists and settings.
 11. No spare is given out twice or is already in my trials, and only a mended trial's spoiling
     pictures change.
@@ -56,8 +56,9 @@
   or with the nearest in mean if there are several. The other pictures keep theirs.
 - A window's times are plain digits, with no sign, spaces or unit. Leading zeros aren't printed.
 - Only the first fault in the input is reported. A file that isn't UTF-8 counts as unreadable.
-- A row of empty cells is skipped, as is a line of nothing but spaces and tabs, even before the header.
-  Both count for the line numbers in messages. Inside a quoted cell, such a line is part of the cell.
+- A cell is empty if it has nothing but spaces, quoted or not. A row of empty cells may have another
+  separator than its table's, as `;;` between commas, so a spare that's spelled `;` needs quotes.
+  Inside a quoted cell, such a row or a blank line is part of the cell.
 - A lone ditto mark, which no later quote closes, gets the same message as a pair. Two in one row
   make a quoted cell of what's between them, so that row is refused for its number of cells.
 - A symbolic link inside the `--out` folder may not lead out of it, whether it names an input or a

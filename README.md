@@ -27,7 +27,8 @@ demo's frequencies are only illustrative, and the defaults weren't fitted to lis
 ## Input
 Each file is a UTF-8 table with a header row, separated by commas, semicolons, tabs or bars. If just
 one of those gives the header the columns below, it's the separator, and otherwise the rows settle it.
-A line that's empty, or has only spaces and tabs, is skipped.
+A blank line or a row of empty cells is skipped, wherever it stands and however many cells it has. It
+still counts for the line numbers in messages, and has no say in the separator.
 
 **Don't use `"` as a ditto mark.** It opens a quoted cell, which would swallow the rows below it. So a
 quoted cell that runs over several lines is refused if it begins, spaces aside, with a line break,
@@ -225,7 +226,7 @@ Only tested:
   generated words, which include symbols with the same features. It doesn't depend on the order of
   the word list, or on sounds that haven't arrived. Each step is as exact in a list of 1,801 words as
   in a short one. A target that's played with no rivals follows the same steps.
-- Finding a file's separator, splitting it into cells, refusing ditto marks and skipping blank lines,
+- Finding a file's separator, splitting it into cells, refusing ditto marks and skipping empty rows,
   on generated tables. Reading the features' values and the frequencies, and accepting every valid
   table, on examples.
 - Each option changes the setting that it names, and no other.

@@ -20,22 +20,33 @@ pub fn Row.refusal(self, message: Str) -> Refusal { Refusal { line: @line, messa
 // Cells are normalized, so that an accent matches however an editor stored it.
 fn cleaned(cell: Str) -> Text { unicode.nfc(unicode.trim(cell)) }
 
-const blanks = ascii_set(" \t")
+const separators: List<csv.Separator> = [',', ';', '\t', '|']
+
+fn is_empty_cell(written: Str) -> Bool {
+  cell = unicode.trim(written)
+  unicode.trim(cell.strip_prefix("\"")?.strip_suffix("\"") else cell).is_empty()
+}
+
+// A row of empty cells may have any one separator. But if it has the table's, it's split at that.
+fn is_empty_row(line: Str, table_separator: csv.Separator?) -> Bool {
+  if line.has('\r') { return false }  // The reader refuses a lone CR.
+  if table_separator is some(own) and line.has(own) { return line.split(own).all(is_empty_cell) }
+  separators.any(separator => line.split(separator).all(is_empty_cell))
+}
 
 // The reader only skips lines that are empty. The line breaks stay, to keep the line numbers.
-fn with_blank_lines_emptied(text: Str) -> Text {
+fn with_empty_rows_cleared(text: Str, separator: csv.Separator?) -> Text {
   var lines = List<Str>(), quotes = 0
   for line in text.trim_prefix("\u{feff}").split('\n') {
-    is_blank = line.trim_suffix("\r").trim_chars(blanks).is_empty()
     is_in_quotes = quotes % 2 == 1
-    lines.push(if is_blank and not is_in_quotes { line.trim_chars(blanks) } else { line })
+    lines.push(
+      if not is_in_quotes and is_empty_row(line.trim_suffix("\r"), separator) { "" } else { line }
+    )
     quotes += line.count("\"")
   }
 
   lines.join("\n")
 }
-
-const separators: List<csv.Separator> = [',', ';', '\t', '|']
 
 const line_breaks = ascii_set("\r\n")
 
@@ -117,9 +128,8 @@ const ditto_message = "this quote looks like a ditto mark, and would swallow the
 // `needed` names the columns that the table must have, which helps to find its separator. With
 // `verbatim`, the same rows are read, but their cells keep their spaces and accents as written.
 pub fn Sheet.parse(text: Str, needed: [Text] = [], verbatim: Bool = false) -> Sheet {
-  emptied = with_blank_lines_emptied(text)
-  separator = separator_of(emptied, needed)
-  strict = strict_csv(emptied, separator)
+  separator = separator_of(with_empty_rows_cleared(text, none), needed)
+  strict = strict_csv(with_empty_rows_cleared(text, separator), separator)
 
   // The reader only gets as far as a ditto mark. So it fails there, or at an earlier fault.
   ditto = find_ditto_mark(strict)
@@ -131,7 +141,7 @@ pub fn Sheet.parse(text: Str, needed: [Text] = [], verbatim: Bool = false) -> Sh
     while reader.next() {
       cells = reader.row.map(cell => cleaned(cell))
 
-      // A spreadsheet writes an empty row as a line of separators.
+      // Between tabs, a row with a quoted tab wasn't cleared, since that may be two ditto marks.
       if cells.all(cell => cell.is_empty()) { continue }
       rows.push(Row { line: reader.line, cells: if verbatim { reader.row } else { cells } })
     }

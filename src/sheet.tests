@@ -64,9 +64,16 @@ test "a short row is refused with its line" {
   expect Sheet.parse("word,sounds\nkat,k a t\nrat\n") fails Refusal { line: some(3), .. }
 }
 
-test "a line with more than spaces and tabs isn't taken for a blank one" {
-  line = each("\"\"", " \" \" ", " x ", "\u{a0}", " \r ")
+test "a short row with anything in it isn't taken for an empty one" {
+  line = each(" x ", " \r ", "\",\"", "\"\"\"\"", ";|", ",;,")
   expect Sheet.parse("word,sounds\n \n{line}\n") fails Refusal { line: some(3), .. }
+  expect Sheet.parse("word\tsounds\n \n\"\t\"\n") fails Refusal { line: some(3), .. }
+}
+
+test "a cell that's another separator doesn't leave its row empty" {
+  (separator, other) = (each(Between.all).text, each(",", ";", "|"))
+  if separator == other { return }
+  expect Sheet.parse("a{separator}b\n{other}{separator}\n").rows[0].cells == [other, ""]
 }
 
 test "a fault in the header is refused with its line, after blank lines" {
@@ -289,7 +296,7 @@ type EmptyRows = List<EmptyRow> where it.size <= 3
 // The separators of all but the first of these are left to the guess.
 const three_row_tables: List<List<Text>> = [
   ["a_b_c", "1_\"x\n_\n,,\ny\"_", "_2_"],
-  ["a_b,c;d_e", "1_x_2", "3_y_4"],
+  ["a_b,c;d_e", "1_x,y;z_2", "3_x,y;z_4"],
   ["a", "1", "2"],
 ]
 
