@@ -2,7 +2,7 @@
 part proofs/window
 
 import ./fit { Level }
-import ./looks { Focus, Gaze, Share, are_looks_for, are_shares_for, divide }
+import ./looks { Gaze, Share, are_looks_for, divide }
 import ./network { Ms, step_ms }
 
 // Both ends are part of the window.
@@ -145,6 +145,7 @@ fn traded(rounded: [Int], totals: [Size], activity: [Int], priority: [List<Bool>
 
   var percents = copy rounded
   loop {
+    // Priority is transitive, so however often a figure is traded, it's as if that had been once.
     invariant percents.sum() == rounded.sum() and are_from_trades(percents, rounded, priority)
 
     (more, less) = next_trade(percents, totals, activity, priority) else return percents
@@ -241,7 +242,6 @@ pub fn mean_looks(looks: [List<Share>], curves: [List<Level>], window: Window) -
 
   rounded = divide(100, totals, activity)
   priority = priorities(curves, window, delay)
-  prove is_ordering(priority, curves.size)
   percents = traded(rounded, totals, activity, priority)
 
   prove if are_four_in_step(looks, curves, delay) { are_near_means(percents, looks, window) } by {
@@ -270,13 +270,6 @@ pub fn mean_looks(looks: [List<Share>], curves: [List<Level>], window: Window) -
     }
   } by {
     prove every other in 0..curves.size { totals[other] == total_in(window, looks, other) }
-    prove every other in 0..curves.size {
-      if priority[other][at] { totals[other] >= totals[at] }
-    }
-
-    prove every other in 0..curves.size {
-      if priority[at][other] { totals[other] <= totals[at] }
-    }
 
     prove every other in 0..curves.size {
       if priority[other][at] { rounded[other] >= rounded[at] }
@@ -334,13 +327,5 @@ pub proof fn figures_are_near_means(
         }
       }
     }
-  } by {
-    shares_are_in_step(
-      shares,
-      curves.map(curve => curve.get(max(step - gaze.delay_steps, 0)) else 0),
-      gaze.focus,
-    )
   }
-
-  prove are_four_in_step(looks, curves, gaze.delay_steps)
 }

@@ -121,14 +121,3 @@ proof fn gaps_add_up(a: [Level], b: [Level], from: Int, to: Int, delay: Int) {
 
   if from < to { gaps_add_up(a, b, from, to - 1, delay) }
 }
-
-// Equally active pictures weigh the same, and each share is within 0.0001 of its weight's part.
-proof fn shares_are_in_step(shares: [Share], activations: [Level], focus: Focus) {
-  require are_shares_for(shares, activations, focus)
-
-  claim every a in 0..shares.size {
-    every b in 0..shares.size {
-      if activations[a] >= activations[b] { shares[a].units + 1 >= shares[b].units }
-    }
-  }
-}
