@@ -1,14 +1,18 @@
 # Notes
 
+## Open question
+- Does a quote with text after it, as in `" too`, count as a ditto mark for rule 14? It can't be told
+  from the start of a real note, so it's read as one, and two of them still swallow the rows between.
+
 ## Rules that must always hold
 1. A word is recognized only after it has held the required lead over every other word for the
    required time, and then at once. If none does, the trial stays undecided.
 2. A word is called an onset or a rhyme competitor exactly when its sounds make it one.
 3. An unknown sound symbol is refused, and never skipped or guessed.
 4. No trial passes as clean while one of its pictures competes in a way that I didn't plan.
-5. The four pictures' shares of looks add up to 100%, and a more active picture never gets less. That goes
-   for a window's figures too, even if the picture is more active for only part of it, and equally
-   active for the rest.
+5. The four pictures' shares of looks add up to 100%, and a more active picture never gets less. That
+   goes for a window's figures too, even if the picture is more active for only part of it, and
+   equally active for the rest.
 6. The listener doesn't know a sound before it arrives, and the order of my word list changes no
    word's activation.
 7. My input files, the spares included, are never overwritten, and input that's refused changes no
