@@ -76,6 +76,8 @@ Times are in milliseconds from the start of the spoken word.
   no picture was above `--tolerance` and the target wasn't `--lead` ahead of it. Nobody is blamed if
   the target would stay undecided even with no rivals, as when `--lead` or `--hold-ms` is too high.
 
+A planned competitor that wins, or that keeps the target from winning, doesn't spoil the trial.
+
 A file in the `--out` folder is only replaced if it's empty, or its first line is the one that the
 program writes for that result. Otherwise the run stops, names the file and changes nothing.
 **mended.csv is the exception.** It has your own headings, so a run with `--spares` replaces it whatever
@@ -100,12 +102,13 @@ most TO. The window changes nothing else.
 **The four figures always add up to 100%.** Each mean is rounded down, and then those with the largest
 remainders are rounded up. Where ordinary rounding wouldn't add up, a figure is thus rounded the other
 way, so pictures with the same mean may differ by 1%: `--window 200-600` gives *klok 71%, sok 10%,
-muur 10%, vaas 9%*.
+muur 10%, vaas 9%*. A tie between remainders goes to the larger mean, then to the picture that was more
+active in the window, and then to the earlier one.
 
 **A more active picture never gets a smaller figure.** That's one that's never less active than the
 other in the window (`--look-delay-ms` earlier), and is more active at some time in it. Its mean in
-looks.csv can still be the smaller, by under 0.0001, and it's then rounded up in the other's place. Of
-two pictures that are equally active throughout, the earlier is favored.
+looks.csv can still be the smaller, by under 0.0001, and it's then rounded up in the other's place, or in
+that of the nearest in mean if there are several. Of two pictures that are equally active throughout, the earlier is favored.
 
 A figure never covers less than your whole window. A trial that ends too soon gets none, as trial 5
 does with `--window 200-1520`. A larger `--silence-ms` makes the trials longer.
@@ -151,6 +154,8 @@ mended.csv is neither written nor removed, so `--out` can stay the same. With `-
 `--out`, since an input is never overwritten.
 
 ## The model
+The network is in the family of TRACE and Shortlist, but isn't either of them.
+
 1. **Cost.** After *n* sounds, a word's cost *c* is the least edit distance between those sounds and
    any beginning of the word. A missing or extra sound costs 1. A sound with other features costs 0.5,
    plus half the share of features that differ. Silence follows the last sound and counts as one more,
