@@ -36,17 +36,44 @@ fn with_demo(scene: fn()) {
 
 fn result_file(name: Str) -> Text { read_file("results/{name}") else panic("{name} was written") }
 
-const usual_outputs: List<Output> = [
-  :competitors,
-  :activations,
-  :recognition,
-  :looks,
-  :spoilers,
-  :report,
+const usual_results: List<Text> = [
+  "competitors.csv",
+  "activations.csv",
+  "recognition.csv",
+  "looks.csv",
+  "spoilers.csv",
+  "report.html",
 ]
 
-fn all_results(outputs: [Output] = usual_outputs) -> List<Text> {
-  outputs.map(output => result_file(output.file_name))
+const results_with_spares: List<Text> = usual_results + [Text("mended.csv")]
+
+test "these tests know of every result" {
+  expect Output.all.map(output => Text(output.file_name)) == results_with_spares
+}
+
+// Returns the contents of each result that's in the folder, by its name.
+fn saved_results() -> Map<Text, Text> {
+  Map.of_pairs(results_with_spares.filter_map(name => (name, try read_file("results/{name}"))))
+}
+
+// Runs these rows as the trials, and returns the lines that are printed.
+fn run_trials(rows: [Text], options: Str = "") -> List<Text> {
+  write_file("trials.csv", "{trials_header}\n{rows.join("\n")}\n")
+  ended = run_command("{usual} {options}")
+  expect ended.exit_code == 0
+  ended.stdout.lines().map(line => Text(line))
+}
+
+// Runs the command once as it is, and then again with a faulty file. The second run has another
+// decay, so that it would show if it saved anything.
+fn expect_refusal_to_keep_results(command: Str, file: Str, faulty: Str, message: Str) {
+  expect run_command(command).exit_code == 0
+  before = saved_results()
+
+  write_file(file, faulty)
+  expect run_command("{command} --decay 0.5")
+    == CommandResult { exit_code: 1, stderr: "heard: {file}, {message}\n" }
+  expect saved_results() == before
 }
 
 // Returns a result table's lines, without its header.
@@ -304,40 +331,28 @@ test "a setting that's out of range is refused" with scenarios {
 }
 
 test "an unknown sound is refused, and the earlier results stay" with scenarios {
-  with_demo(() => {
-    expect run_command(usual).exit_code == 0
-    before = all_results()
-
-    write_file("words.csv", demo_pronunciations.replace("ɣ l ɑ s", "g l ɑ s"))
-    stderr = "heard: words.csv, line 71: unknown sound \"g\" in \"glas\"\n"
-    expect run_command(usual) == CommandResult { exit_code: 1, stderr }
-    expect all_results() == before
-  })
+  words = demo_pronunciations.replace("ɣ l ɑ s", "g l ɑ s")
+  message = "line 71: unknown sound \"g\" in \"glas\""
+  with_demo(() => expect_refusal_to_keep_results(usual, "words.csv", words, message))
 }
 
 const needs_mark = "has several vowels and no stress mark, "
   + "so mark the stress with ˈ or ', or give --assume-first-stress"
 
 test "a list with no stress marks is refused, and the earlier results stay" with scenarios {
-  with_demo(() => {
-    expect run_command(usual).exit_code == 0
-    before = all_results()
-
-    write_file("words.csv", demo_pronunciations.replace("ˈ", ""))
-    stderr = "heard: words.csv, line 2: \"kabel\" {needs_mark}\n"
-    expect run_command(usual) == CommandResult { exit_code: 1, stderr }
-    expect all_results() == before
-  })
+  words = demo_pronunciations.replace("ˈ", "")
+  message = "line 2: \"kabel\" {needs_mark}"
+  with_demo(() => expect_refusal_to_keep_results(usual, "words.csv", words, message))
 }
 
 test "assuming first stress gives what marking it would, and keeps other marks" with scenarios {
   with_demo(() => {
     marked = run_command(usual)
-    before = all_results()
+    before = saved_results()
 
     write_file("words.csv", demo_pronunciations.replace(",ˈ", ","))
     expect run_command("{usual} --assume-first-stress") == marked
-    expect all_results() == before
+    expect saved_results() == before
   })
 }
 
@@ -430,14 +445,14 @@ test "rows of empty cells are skipped, wherever they stand and however long they
   trials = demo_trials.replace("\n3,", "\n,,\n3,")
   with_demo(() => {
     plain = run_command(with_spares)
-    before = all_results(Output.all)
+    before = saved_results()
 
     write_file("sounds.csv", ",,,,,,,,\n{demo_features}")
     write_file("words.csv", ";\n\n;\n{demo_pronunciations.replace(",", ";")}")
     write_file("counts.csv", " , \n{demo_frequencies}")
     write_file("trials.csv", ",,,,,,,\n{trials},,,,,,,,,,,\n")
     write_file("spares.csv", ";;\n{demo_spares},\n")
-    expect run_command(with_spares) == plain and all_results(Output.all) == before
+    expect run_command(with_spares) == plain and saved_results() == before
   })
 }
 
@@ -471,15 +486,8 @@ test "ditto marks are refused in each table, and the earlier results stay" with 
     ("counts.csv", with_dittos(demo_frequencies, ["hart,", "hard,"]), 23),
     ("spares.csv", with_dittos("word\nzon\nhuis\n", ["zon", "huis"]), 2),
   )
-  with_demo(() => {
-    expect run_command(with_spares).exit_code == 0
-    before = all_results(Output.all)
-
-    write_file(name, text)
-    stderr = "heard: {name}, line {line}: {ditto_fault}\n"
-    expect run_command(with_spares) == CommandResult { exit_code: 1, stderr }
-    expect all_results(Output.all) == before
-  })
+  message = "line {line}: {ditto_fault}"
+  with_demo(() => expect_refusal_to_keep_results(with_spares, name, text, message))
 }
 
 test "ditto marks are refused in the middle of a row, between tabs" with scenarios {
@@ -593,10 +601,11 @@ test "each table is read the same, whatever other separators a column of one's o
 test "spares add their lines to the report, and change nothing else in the results" with scenarios {
   with_demo(() => {
     expect run_command(usual).exit_code == 0
-    before = all_results()
+    var expected = saved_results()
 
     expect run_command(with_spares).exit_code == 0
-    report = before[5]
+    expected["mended.csv"] = result_file("mended.csv")
+    expected["report.html"] = expected["report.html"]
       .replace("make it rhyme</p>", "make it rhyme</p><p>replace trein with zon</p>")
       .replace("draw looks</p>", "draw looks</p><p>replace bed with huis</p>")
       .replace(
@@ -604,7 +613,7 @@ test "spares add their lines to the report, and change nothing else in the resul
         "recognized</p><p>not mended: hard spoils it even with no picture</p>",
       )
       .replace("</html>", "<p>Mended 2 of 3 spoiled trials</p></html>")
-    expect all_results() == before[..5] + [report]
+    expect saved_results() == expected
   })
 }
 
@@ -628,8 +637,7 @@ test "mended.csv can be run as it is, but not so that it would be overwritten" w
       "  spoiled by hard: not pictured, but it keeps the target from being recognized",
     ]
 
-    stderr = "heard: the result mended.csv would overwrite an input, so choose another --out\n"
-    expect run_command("{again} --spares spares.csv") == CommandResult { exit_code: 2, stderr }
+    expect run_command("{again} --spares spares.csv") == overwrites_input("mended.csv")
     expect result_file("mended.csv") == mended
   })
 }
@@ -662,13 +670,10 @@ test "an odd spare does no harm to the report or the terminal" with scenarios {
   })
 }
 
-// Runs these trials of the demo's words, and returns the lines that are printed.
+// `spares` has spaces between its words.
 fn run_mending(trials: [Text], spares: Str, options: Str = "") -> List<Text> {
-  write_file("trials.csv", "{trials_header}\n{trials.join("\n")}\n")
   write_file("spares.csv", "word\n{spares.replace(" ", "\n")}")
-  ended = run_command("{with_spares} {options}")
-  expect ended.exit_code == 0
-  ended.stdout.lines().map(line => Text(line))
+  run_trials(trials, "--spares spares.csv {options}")
 }
 
 fn advice_in(lines: [Text]) -> List<Text> {
@@ -805,18 +810,12 @@ test "a window gives every trial its mean looks, straight after its first line" 
   })
 }
 
-// Runs the demo's trials that have these numbers, and returns the lines that are printed.
-fn run_demo_trials(numbers: [Int], options: Str) -> List<Text> {
-  rows = numbers.map(trial => Text(demo_trials.lines()[trial]))
-  write_file("trials.csv", "{trials_header}\n{rows.join("\n")}\n")
-  ended = run_command("{usual} {options}")
-  expect ended.exit_code == 0
-  ended.stdout.lines().map(line => Text(line))
-}
+// Returns the rows of the demo's trials that have these numbers.
+fn demo_rows(numbers: [Int]) -> List<Text> { numbers.map(row => Text(demo_trials.lines()[row])) }
 
 test "with spares, the mean looks are those of the planned pictures" with scenarios {
   with_demo(() => {
-    expect run_demo_trials([4, 5, 6], "--spares spares.csv --window 300-700") == [
+    expect run_trials(demo_rows([4, 5, 6]), "--spares spares.csv --window 300-700") == [
       "Trial 4, konijn: recognized at 510 ms",
       "  looks 300-700 ms: konijn 57%, koning 37%, trein 3%, appel 3%",
       "  spoiled by trein: planned as unrelated, but its sounds make it rhyme",
@@ -836,11 +835,11 @@ test "with spares, the mean looks are those of the planned pictures" with scenar
 
 test "a window may be one moment or a few" with scenarios {
   with_demo(() => {
-    expect run_demo_trials([1], "--window 0-0") == [
+    expect run_trials(demo_rows([1]), "--window 0-0") == [
       "Trial 1, kabel: recognized at 430 ms",
       "  looks 0-0 ms: kabel 25%, kamer 25%, sabel 25%, vis 25%",
     ]
-    expect run_demo_trials([3], "--window 290-310") == [
+    expect run_trials(demo_rows([3]), "--window 290-310") == [
       "Trial 3, klok: recognized at 480 ms",
       "  looks 290-310 ms: klok 64%, sok 12%, muur 12%, vaas 12%",
     ]
@@ -850,7 +849,7 @@ test "a window may be one moment or a few" with scenarios {
 // Trial 3 ends at just 1520 ms.
 test "a trial that ends before the window does gets no figures" with scenarios {
   with_demo(() => {
-    expect run_demo_trials([1, 3, 5], "--window 200-1520") == [
+    expect run_trials(demo_rows([1, 3, 5]), "--window 200-1520") == [
       "Trial 1, kabel: recognized at 430 ms",
       "  looks 200-1520 ms: kabel 77%, kamer 13%, sabel 6%, vis 4%",
       "Trial 3, klok: recognized at 480 ms",
@@ -861,7 +860,7 @@ test "a trial that ends before the window does gets no figures" with scenarios {
     ]
 
     window = each("200-1530", "10000-10000")
-    expect run_demo_trials([3], "--window {window}")[1]
+    expect run_trials(demo_rows([3]), "--window {window}")[1]
       == "  looks {window} ms: the trial ends at 1520 ms"
   })
 }
@@ -882,7 +881,7 @@ test "a picture that's more active for part of the window doesn't get less" with
 
 test "the mean looks follow the run's settings" with scenarios {
   with_demo(() => {
-    expect run_demo_trials([2, 5], "--look-delay-ms 0 --focus 3 --window 140-440") == [
+    expect run_trials(demo_rows([2, 5]), "--look-delay-ms 0 --focus 3 --window 140-440") == [
       "Trial 2, hamster: recognized at 450 ms",
       "  looks 140-440 ms: hamster 44%, ham 30%, fiets 13%, leeuw 13%",
       "Trial 5, boom: recognized at 390 ms",
@@ -894,11 +893,11 @@ test "the mean looks follow the run's settings" with scenarios {
 
 test "a window adds its lines to the summary and the report, and changes nothing else"
     with scenarios {
-  (line, outputs) = each((Text(usual), usual_outputs), (Text(with_spares), copy Output.all[..]))
+  line = each(usual, with_spares)
   window = each("300-700", "200-1520", "0-10000")
   with_demo(() => {
     without = run_command(line)
-    var expected = all_results(outputs)
+    var expected = saved_results()
 
     ended = run_command("{line} --window {window}")
     lines = ended.stdout.lines()
@@ -909,10 +908,11 @@ test "a window adds its lines to the summary and the report, and changes nothing
     // In the report it's a plain paragraph, and not one of the class that marks a spoiled trial.
     for at, headline in lines.filter(printed => printed.starts_with("Trial ")) {
       heading = "<h2>{headline}</h2>"
-      expected[5] = expected[5].replace(heading, "{heading}<p>{added[at].trim()}</p>")
+      expected["report.html"] =
+        expected["report.html"].replace(heading, "{heading}<p>{added[at].trim()}</p>")
     }
 
-    expect all_results(outputs) == expected
+    expect saved_results() == expected
   })
 }
 
@@ -961,28 +961,20 @@ test "the help lists the window" with scenarios {
   })
 }
 
-test "no result overwrites an input" with scenarios {
-  name = each(usual_outputs).file_name
-  input = each("sounds.csv", "words.csv", "counts.csv", "trials.csv")
-  with_demo(() => {
-    contents = read_file(input) else panic("the demo has this file")
-    write_file(name, contents)
-    stderr = "heard: the result {name} would overwrite an input, so choose another --out\n"
-    expect run_command(usual.replace(input, name).replace("results", "."))
-      == CommandResult { exit_code: 2, stderr }
-    expect read_file(name) == contents
-  })
+fn overwrites_input(name: Str) -> CommandResult {
+  stderr = "heard: the result {name} would overwrite an input, so choose another --out\n"
+  CommandResult { exit_code: 2, stderr }
 }
 
-test "with spares, no result overwrites them or any other input" with scenarios {
-  name = each(Output.all).file_name
-  input = each("sounds.csv", "words.csv", "counts.csv", "trials.csv", "spares.csv")
+test "no result overwrites an input, with spares or without" with scenarios {
+  (command, results) = each((Text(usual), usual_results), (Text(with_spares), results_with_spares))
+  name = each(results)
+  input = each(command.words().filter(word => word.ends_with(".csv")).map(word => Text(word)))
   with_demo(() => {
     contents = read_file(input) else panic("the demo has this file")
     write_file(name, contents)
-    stderr = "heard: the result {name} would overwrite an input, so choose another --out\n"
-    expect run_command(with_spares.replace(input, name).replace("results", "."))
-      == CommandResult { exit_code: 2, stderr }
+    expect run_command(command.replace(input, name).replace("results", "."))
+      == overwrites_input(name)
     expect read_file(name) == contents
   })
 }
@@ -997,7 +989,7 @@ test "the researcher's own looks.csv isn't replaced, and nothing else is written
   with_demo(() => {
     write_file("results/looks.csv", own)
     expect run_command(usual) == not_a_result("looks.csv")
-    expect Output.all.filter_map(output => read_file("results/{output.file_name}")) == [own]
+    expect saved_results().values() == [own]
   })
 }
 
@@ -1054,48 +1046,43 @@ fn Found.contents(self, own: Str, other: Str) -> List<u8> {
 }
 
 fn result_bytes() -> List<List<u8>?> {
-  Output.all.map(output => read_file_bytes("results/{output.file_name}"))
+  results_with_spares.map(name => read_file_bytes("results/{name}"))
 }
 
 test "apart from mended.csv, a file is only replaced if it's empty or begins as its result does"
     with scenarios {
-  output = each(Output.all)
+  at = each(0..results_with_spares.size)
+  name = results_with_spares[at]
   found = each(Found.all)
   line = "{lists} --trials one.csv --spares spares.csv --out results --silence-ms 0 --rivals 0"
   with_demo(() => {
     expect run_command(line).exit_code == 0
     wanted = result_bytes()
-    first_lines = all_results(Output.all).map(contents => Text(contents.lines()[0]))
+    first_lines = results_with_spares.map(result => Text(result_file(result).lines()[0]))
 
     // The others are results too, but not this run's, so it shows if any of them is replaced.
-    for at, other in Output.all {
-      write_file("results/{other.file_name}", "{first_lines[at]}\nearlier\n")
+    for place, other in results_with_spares {
+      write_file("results/{other}", "{first_lines[place]}\nearlier\n")
     }
 
-    (own, other) = (first_lines[Int(output)], first_lines[(Int(output) + 1) % first_lines.size])
-    write_file("results/{output.file_name}", found.contents(own, other))
+    (own, other) = (first_lines[at], first_lines[(at + 1) % first_lines.size])
+    write_file("results/{name}", found.contents(own, other))
     before = result_bytes()
 
     ended = run_command(line)
-    if found.is_replaced or output is :mended {
+    if found.is_replaced or name == "mended.csv" {
       expect ended.exit_code == 0 and result_bytes() == wanted
     } else {
-      expect ended == not_a_result(output.file_name) and result_bytes() == before
+      expect ended == not_a_result(name) and result_bytes() == before
     }
   })
 }
 
 test "a faulty spare is refused, and the earlier results stay" with scenarios {
   (word, fault) = each(("giraf", "isn't in the pronunciation list"), ("zon", "is listed twice"))
-  with_demo(() => {
-    expect run_command(with_spares).exit_code == 0
-    before = all_results(Output.all)
-
-    write_file("spares.csv", "word\nzon\n{word}\n")
-    stderr = "heard: spares.csv, line 3: \"{word}\" {fault}\n"
-    expect run_command("{with_spares} --decay 0.5") == CommandResult { exit_code: 1, stderr }
-    expect all_results(Output.all) == before
-  })
+  spares = "word\nzon\n{word}\n"
+  message = "line 3: \"{word}\" {fault}"
+  with_demo(() => expect_refusal_to_keep_results(with_spares, "spares.csv", spares, message))
 }
 
 test "an input is safe however its path is spelled" with scenarios {
@@ -1103,12 +1090,11 @@ test "an input is safe however its path is spelled" with scenarios {
   with_demo(() => {
     expect run_command(usual).exit_code == 0
     write_file("results/looks.csv", demo_trials)
-    before = all_results()
+    before = saved_results()
 
-    stderr = "heard: the result looks.csv would overwrite an input, so choose another --out\n"
     expect run_command("{lists} --trials {path} --out results --decay 0.5")
-      == CommandResult { exit_code: 2, stderr }
-    expect all_results() == before
+      == overwrites_input("looks.csv")
+    expect saved_results() == before
   })
 }
 
@@ -1136,18 +1122,18 @@ test "a folder that can't be used isn't said to hold incomplete results" with sc
 }
 
 test "wherever the disk fails, what's said of the results is true" with scenarios {
-  (option, outputs) = each(("", usual_outputs), ("--spares spares.csv", copy Output.all[..]))
+  (option, names) = each(("", usual_results), ("--spares spares.csv", results_with_spares))
   failing_change = each(0..52)
   line = "{lists} --trials one.csv --out results --silence-ms 200 --rivals 0 {option}"
   with_demo(() => {
     expect run_command(line).exit_code == 0
-    wanted = all_results(outputs)
+    wanted = names.map(name => result_file(name))
     earlier = wanted.map(contents => "{contents.lines()[0]}\nearlier")
-    for at, output in outputs { write_file("results/{output.file_name}", earlier[at]) }
+    for at, name in names { write_file("results/{name}", earlier[at]) }
 
     main_host().edit_disk(disk => { disk.failing_changes = [failing_change] })
     ended = run_command(line)
-    found = all_results(outputs)
+    found = names.map(name => result_file(name))
     for at, contents in found { expect contents == wanted[at] or contents == earlier[at] }
 
     if ended.exit_code == 0 {
