@@ -64,6 +64,65 @@ fn run_trials(rows: [Text], options: Str = "") -> List<Text> {
   ended.stdout.lines().map(line => Text(line))
 }
 
+// Returns the rows of the demo's trials that have these numbers.
+fn demo_rows(numbers: [Int]) -> List<Text> { numbers.map(row => Text(demo_trials.lines()[row])) }
+
+// What's printed about one of the demo's trials. `looks` is for `--window 300-700`, and `advice`
+// is for the demo's spares.
+data DemoLines { headline: Text, looks: Text, warnings: List<Text> = [], advice: List<Text> = [] }
+
+const demo_lines: List<DemoLines> = [
+  DemoLines {
+    headline: "Trial 1, kabel: recognized at 430 ms",
+    looks: "  looks 300-700 ms: kabel 65%, kamer 26%, sabel 5%, vis 4%",
+  },
+  DemoLines {
+    headline: "Trial 2, hamster: recognized at 450 ms",
+    looks: "  looks 300-700 ms: hamster 65%, ham 27%, fiets 4%, leeuw 4%",
+  },
+  DemoLines {
+    headline: "Trial 3, klok: recognized at 480 ms",
+    looks: "  looks 300-700 ms: klok 84%, sok 6%, muur 5%, vaas 5%",
+  },
+  DemoLines {
+    headline: "Trial 4, konijn: recognized at 510 ms",
+    looks: "  looks 300-700 ms: konijn 57%, koning 37%, trein 3%, appel 3%",
+    warnings: ["  spoiled by trein: planned as unrelated, but its sounds make it rhyme"],
+    advice: ["  replace trein with zon"],
+  },
+  DemoLines {
+    headline: "Trial 5, boom: recognized at 390 ms",
+    looks: "  looks 300-700 ms: boom 69%, boot 19%, bed 9%, jas 3%",
+    warnings: ["  spoiled by bed: planned as unrelated, but it sounds close enough to draw looks"],
+    advice: ["  replace bed with huis"],
+  },
+  DemoLines {
+    headline: "Trial 6, hart: undecided",
+    looks: "  looks 300-700 ms: hart 62%, harp 30%, deur 4%, fiets 4%",
+    warnings: ["  spoiled by hard: not pictured, but it keeps the target from being recognized"],
+    advice: ["  not mended: hard spoils it even with no picture"],
+  },
+]
+
+const demo_tally = "Mended 2 of 3 spoiled trials"
+
+// Takes the trial's number, which starts at 1.
+fn demo_trial(trial: Int) -> DemoLines { demo_lines[trial - 1] }
+
+// How a run of all of the demo's trials ends.
+fn demo_run(has_window: Bool = false, has_spares: Bool = false) -> CommandResult {
+  var lines = List<Text>()
+  for trial in demo_lines {
+    lines.push(trial.headline)
+    if has_window { lines.push(trial.looks) }
+    lines += trial.warnings
+    if has_spares { lines += trial.advice }
+  }
+
+  if has_spares { lines.push(demo_tally) }
+  CommandResult { exit_code: 0, stdout: "{lines.join("\n")}\n" }
+}
+
 // Runs the command once as it is, and then again with a faulty file. The second run has another
 // decay, so that it would show if it saved anything.
 fn expect_refusal_to_keep_results(command: Str, file: Str, faulty: Str, message: Str) {
@@ -130,7 +189,7 @@ test "the four pictures and the strongest other words each have a curve" with sc
 
 test "a trial ends with its target, another word or no decision" with scenarios {
   with_demo(() => {
-    expect run_command(usual).stdout.lines().has("Trial 1, kabel: recognized at 430 ms")
+    expect run_command(usual).stdout.lines().has(demo_trial(1).headline)
     rows = result_file("recognition.csv")
     expect rows.starts_with("trial,target,word_end_ms,outcome,recognized,time_ms,spoiled\n")
     expect rows.lines().has("1,kabel,400,target,kabel,430,no")
@@ -182,17 +241,7 @@ test "the looks follow the reported activations, after the delay" with scenarios
 
 test "the demo's last three trials are spoiled, each in its own way" with scenarios {
   with_demo(() => {
-    expect run_command(usual).stdout.lines() == [
-      "Trial 1, kabel: recognized at 430 ms",
-      "Trial 2, hamster: recognized at 450 ms",
-      "Trial 3, klok: recognized at 480 ms",
-      "Trial 4, konijn: recognized at 510 ms",
-      "  spoiled by trein: planned as unrelated, but its sounds make it rhyme",
-      "Trial 5, boom: recognized at 390 ms",
-      "  spoiled by bed: planned as unrelated, but it sounds close enough to draw looks",
-      "Trial 6, hart: undecided",
-      "  spoiled by hard: not pictured, but it keeps the target from being recognized",
-    ]
+    expect run_command(usual) == demo_run()
     expect result_file("spoilers.csv").lines() == [
       "trial,word,role,relation,reason",
       "4,trein,unrelated,rhyme,wrong_relation",
@@ -421,7 +470,7 @@ test "an unknown sound is what's reported of a word that also lacks a mark" with
   })
 }
 
-test "a line of spaces and tabs is skipped in each of the four tables" with scenarios {
+test "a line of spaces and tabs is skipped in each of the five tables" with scenarios {
   words = "word,sounds,frequency\n{bedrijf_words}\n"
   with_demo(() => {
     write_file("sounds.csv", "{demo_features} ")
@@ -429,6 +478,11 @@ test "a line of spaces and tabs is skipped in each of the four tables" with scen
     write_file("counts.csv", "  \n{words}")
     write_file("trials.csv", "{trials_header}\n{bedrijf_trial}\n   \n")
     expect run_command(usual) == CommandResult { exit_code: 0, stdout: bedrijf_spoiled }
+
+    write_file("spares.csv", "word\n\t \nsok\n")
+    advice = "  not mended: no spare can replace vijf\nMended 0 of 1 spoiled trials\n"
+    expect run_command(with_spares)
+      == CommandResult { exit_code: 0, stdout: "{bedrijf_spoiled}{advice}" }
   })
 }
 
@@ -506,27 +560,10 @@ test "ditto marks are refused in the middle of a row, between tabs" with scenari
   })
 }
 
-const demo_mended: List<Text> = [
-  "Trial 1, kabel: recognized at 430 ms",
-  "Trial 2, hamster: recognized at 450 ms",
-  "Trial 3, klok: recognized at 480 ms",
-  "Trial 4, konijn: recognized at 510 ms",
-  "  spoiled by trein: planned as unrelated, but its sounds make it rhyme",
-  "  replace trein with zon",
-  "Trial 5, boom: recognized at 390 ms",
-  "  spoiled by bed: planned as unrelated, but it sounds close enough to draw looks",
-  "  replace bed with huis",
-  "Trial 6, hart: undecided",
-  "  spoiled by hard: not pictured, but it keeps the target from being recognized",
-  "  not mended: hard spoils it even with no picture",
-  "Mended 2 of 3 spoiled trials",
-]
-
 // Deur is nearer to bed than huis is, but a later trial has it. So is bel, but it would draw looks.
 test "the demo's spares mend two of its three spoiled trials" with scenarios {
   with_demo(() => {
-    expect run_command(with_spares)
-      == CommandResult { exit_code: 0, stdout: "{demo_mended.join("\n")}\n" }
+    expect run_command(with_spares) == demo_run(has_spares: true)
   })
 }
 
@@ -547,8 +584,7 @@ test "other separators in a table don't get it refused" with scenarios {
   with_demo(() => {
     write_file("spares.csv", spares)
     write_file("trials.csv", trials)
-    expect run_command(with_spares)
-      == CommandResult { exit_code: 0, stdout: "{demo_mended.join("\n")}\n" }
+    expect run_command(with_spares) == demo_run(has_spares: true)
   })
 }
 
@@ -605,14 +641,13 @@ test "spares add their lines to the report, and change nothing else in the resul
 
     expect run_command(with_spares).exit_code == 0
     expected["mended.csv"] = result_file("mended.csv")
-    expected["report.html"] = expected["report.html"]
-      .replace("make it rhyme</p>", "make it rhyme</p><p>replace trein with zon</p>")
-      .replace("draw looks</p>", "draw looks</p><p>replace bed with huis</p>")
-      .replace(
-        "recognized</p>",
-        "recognized</p><p>not mended: hard spoils it even with no picture</p>",
-      )
-      .replace("</html>", "<p>Mended 2 of 3 spoiled trials</p></html>")
+    edit report = expected["report.html"]
+    for trial in [4, 5, 6].map(demo_trial) {
+      warning = "{trial.warnings[0].trim()}</p>"
+      report = report.replace(warning, "{warning}<p>{trial.advice[0].trim()}</p>")
+    }
+
+    report = report.replace("</html>", "<p>{demo_tally}</p></html>")
     expect saved_results() == expected
   })
 }
@@ -627,15 +662,9 @@ test "mended.csv can be run as it is, but not so that it would be overwritten" w
     mended = demo_trials.replace("trein", "zon").replace("bed", "huis")
     expect result_file("mended.csv") == mended
 
-    expect run_command(again).stdout.lines() == [
-      "Trial 1, kabel: recognized at 430 ms",
-      "Trial 2, hamster: recognized at 450 ms",
-      "Trial 3, klok: recognized at 480 ms",
-      "Trial 4, konijn: recognized at 510 ms",
-      "Trial 5, boom: recognized at 390 ms",
-      "Trial 6, hart: undecided",
-      "  spoiled by hard: not pictured, but it keeps the target from being recognized",
-    ]
+    // Only the last trial is still spoiled.
+    expect run_command(again).stdout.lines().map(line => Text(line))
+      == demo_lines.map(trial => trial.headline) + demo_trial(6).warnings
 
     expect run_command("{again} --spares spares.csv") == overwrites_input("mended.csv")
     expect result_file("mended.csv") == mended
@@ -779,70 +808,31 @@ test "an obstacle is named before a lack of spares, even if it's a spare itself"
 
 test "the last line is there even with no spares and nothing to mend" with scenarios {
   with_demo(() => {
-    expect run_mending(["1,kabel,kamer,onset,sabel,rhyme,vis,unrelated"], "")
-      == ["Trial 1, kabel: recognized at 430 ms", "Mended 0 of 0 spoiled trials"]
+    expect run_mending(demo_rows([1]), "")
+      == [demo_trial(1).headline, "Mended 0 of 0 spoiled trials"]
     expect run_mending([], "zon") == ["Mended 0 of 0 spoiled trials"]
   })
 }
 
-const demo_window: List<Text> = [
-  "Trial 1, kabel: recognized at 430 ms",
-  "  looks 300-700 ms: kabel 65%, kamer 26%, sabel 5%, vis 4%",
-  "Trial 2, hamster: recognized at 450 ms",
-  "  looks 300-700 ms: hamster 65%, ham 27%, fiets 4%, leeuw 4%",
-  "Trial 3, klok: recognized at 480 ms",
-  "  looks 300-700 ms: klok 84%, sok 6%, muur 5%, vaas 5%",
-  "Trial 4, konijn: recognized at 510 ms",
-  "  looks 300-700 ms: konijn 57%, koning 37%, trein 3%, appel 3%",
-  "  spoiled by trein: planned as unrelated, but its sounds make it rhyme",
-  "Trial 5, boom: recognized at 390 ms",
-  "  looks 300-700 ms: boom 69%, boot 19%, bed 9%, jas 3%",
-  "  spoiled by bed: planned as unrelated, but it sounds close enough to draw looks",
-  "Trial 6, hart: undecided",
-  "  looks 300-700 ms: hart 62%, harp 30%, deur 4%, fiets 4%",
-  "  spoiled by hard: not pictured, but it keeps the target from being recognized",
-]
-
 test "a window gives every trial its mean looks, straight after its first line" with scenarios {
   with_demo(() => {
-    expect run_command("{usual} --window 300-700")
-      == CommandResult { exit_code: 0, stdout: "{demo_window.join("\n")}\n" }
+    expect run_command("{usual} --window 300-700") == demo_run(has_window: true)
   })
 }
 
-// Returns the rows of the demo's trials that have these numbers.
-fn demo_rows(numbers: [Int]) -> List<Text> { numbers.map(row => Text(demo_trials.lines()[row])) }
-
 test "with spares, the mean looks are those of the planned pictures" with scenarios {
   with_demo(() => {
-    expect run_trials(demo_rows([4, 5, 6]), "--spares spares.csv --window 300-700") == [
-      "Trial 4, konijn: recognized at 510 ms",
-      "  looks 300-700 ms: konijn 57%, koning 37%, trein 3%, appel 3%",
-      "  spoiled by trein: planned as unrelated, but its sounds make it rhyme",
-      "  replace trein with zon",
-      "Trial 5, boom: recognized at 390 ms",
-      "  looks 300-700 ms: boom 69%, boot 19%, bed 9%, jas 3%",
-      "  spoiled by bed: planned as unrelated, but it sounds close enough to draw looks",
-      "  replace bed with huis",
-      "Trial 6, hart: undecided",
-      "  looks 300-700 ms: hart 62%, harp 30%, deur 4%, fiets 4%",
-      "  spoiled by hard: not pictured, but it keeps the target from being recognized",
-      "  not mended: hard spoils it even with no picture",
-      "Mended 2 of 3 spoiled trials",
-    ]
+    expect run_command("{with_spares} --window 300-700")
+      == demo_run(has_window: true, has_spares: true)
   })
 }
 
 test "a window may be one moment or a few" with scenarios {
   with_demo(() => {
-    expect run_trials(demo_rows([1]), "--window 0-0") == [
-      "Trial 1, kabel: recognized at 430 ms",
-      "  looks 0-0 ms: kabel 25%, kamer 25%, sabel 25%, vis 25%",
-    ]
-    expect run_trials(demo_rows([3]), "--window 290-310") == [
-      "Trial 3, klok: recognized at 480 ms",
-      "  looks 290-310 ms: klok 64%, sok 12%, muur 12%, vaas 12%",
-    ]
+    expect run_trials(demo_rows([1]), "--window 0-0")
+      == [demo_trial(1).headline, "  looks 0-0 ms: kabel 25%, kamer 25%, sabel 25%, vis 25%"]
+    expect run_trials(demo_rows([3]), "--window 290-310")
+      == [demo_trial(3).headline, "  looks 290-310 ms: klok 64%, sok 12%, muur 12%, vaas 12%"]
   })
 }
 
@@ -850,13 +840,13 @@ test "a window may be one moment or a few" with scenarios {
 test "a trial that ends before the window does gets no figures" with scenarios {
   with_demo(() => {
     expect run_trials(demo_rows([1, 3, 5]), "--window 200-1520") == [
-      "Trial 1, kabel: recognized at 430 ms",
+      demo_trial(1).headline,
       "  looks 200-1520 ms: kabel 77%, kamer 13%, sabel 6%, vis 4%",
-      "Trial 3, klok: recognized at 480 ms",
+      demo_trial(3).headline,
       "  looks 200-1520 ms: klok 87%, sok 5%, muur 4%, vaas 4%",
-      "Trial 5, boom: recognized at 390 ms",
+      demo_trial(5).headline,
       "  looks 200-1520 ms: the trial ends at 1440 ms",
-      "  spoiled by bed: planned as unrelated, but it sounds close enough to draw looks",
+      demo_trial(5).warnings[0],
     ]
 
     window = each("200-1530", "10000-10000")
@@ -867,12 +857,9 @@ test "a trial that ends before the window does gets no figures" with scenarios {
 
 // Of the last three, only sabel is ever active, and only for part of the window.
 test "a picture that's more active for part of the window doesn't get less" with scenarios {
+  trial = "1,vinger,haas,unrelated,klomp,unrelated,sabel,unrelated"
   with_demo(() => {
-    trial = "1,vinger,haas,unrelated,klomp,unrelated,sabel,unrelated"
-    write_file("trials.csv", "{trials_header}\n{trial}\n")
-    write_file("results/looks.csv", "trial,word,role,time_ms,share\n1,kabel,target,0,0.2500\n")
-    write_file("results/spoilers.csv", "")
-    expect run_command("{usual} --window 300-700").stdout.lines() == [
+    expect run_trials([trial], "--window 300-700") == [
       "Trial 1, vinger: recognized at 380 ms",
       "  looks 300-700 ms: vinger 89%, haas 4%, klomp 3%, sabel 4%",
     ]
@@ -882,11 +869,11 @@ test "a picture that's more active for part of the window doesn't get less" with
 test "the mean looks follow the run's settings" with scenarios {
   with_demo(() => {
     expect run_trials(demo_rows([2, 5]), "--look-delay-ms 0 --focus 3 --window 140-440") == [
-      "Trial 2, hamster: recognized at 450 ms",
+      demo_trial(2).headline,
       "  looks 140-440 ms: hamster 44%, ham 30%, fiets 13%, leeuw 13%",
-      "Trial 5, boom: recognized at 390 ms",
+      demo_trial(5).headline,
       "  looks 140-440 ms: boom 46%, boot 25%, bed 17%, jas 12%",
-      "  spoiled by bed: planned as unrelated, but it sounds close enough to draw looks",
+      demo_trial(5).warnings[0],
     ]
   })
 }
@@ -990,6 +977,17 @@ test "the researcher's own looks.csv isn't replaced, and nothing else is written
     write_file("results/looks.csv", own)
     expect run_command(usual) == not_a_result("looks.csv")
     expect saved_results().values() == [own]
+  })
+}
+
+test "an earlier result and an empty file are replaced, and the missing ones are added"
+    with scenarios {
+  with_demo(() => {
+    write_file("results/looks.csv", "trial,word,role,time_ms,share\n1,kabel,target,0,0.2500\n")
+    write_file("results/spoilers.csv", "")
+    expect run_command(usual) == demo_run()
+    expect saved_results().keys() == usual_results
+    expect lines_of("looks.csv").size > 1 and lines_of("spoilers.csv").size == 3
   })
 }
 
