@@ -33,3 +33,21 @@ pub fn frames_of(text: Str) -> List<List<Level>> {
 }
 
 pub const trials_header = "trial,target,picture2,role2,picture3,role3,picture4,role4"
+
+// What generated cells are made of.
+pub table Piece | text: Str | is_separator: Bool {
+  letter        | "a"       | false
+  digit         | "1"       | false
+  comma         | ","       | true
+  semicolon     | ";"       | true
+  tab           | "\t"      | true
+  bar           | "|"       | true
+  quote         | "\""      | false
+  space         | " "       | false
+  line_break    | "\n"      | false
+}
+
+pub fn text_of(pieces: [Piece]) -> Text { pieces.map(piece => piece.text).join("") }
+
+pub const separator_texts: List<Text> =
+  Piece.all.filter(piece => piece.is_separator).map(piece => Text(piece.text))

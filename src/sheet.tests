@@ -1,3 +1,5 @@
+import ./helpers { Piece, separator_texts, text_of }
+
 test "commas, semicolons and tabs all separate cells" {
   separator = each(",", ";", "\t")
   sheet = Sheet.parse("word{separator}sounds\nkat{separator}k a t\n")
@@ -71,7 +73,7 @@ test "a short row with anything in it isn't taken for an empty one" {
 }
 
 test "a cell that's another separator doesn't leave its row empty" {
-  (separator, other) = (each(Between.all).text, each(",", ";", "|"))
+  (separator, other) = (each(separator_texts), each(",", ";", "|"))
   if separator == other { return }
   expect Sheet.parse("a{separator}b\n{other}{separator}\n").rows[0].cells == [other, ""]
 }
@@ -123,15 +125,11 @@ test "other quoted cells aren't taken for ditto marks" {
   expect Sheet.parse("a,b\nx,\"{note.replace("\"", "\"\"")}\"\ny,z\n").rows[0].cells == ["x", note]
 }
 
-type Piece = letter | digit | comma | semicolon | tab | bar | quote | space | line_break
-
-fn Piece.text(self) -> Text { ["a", "1", ",", ";", "\t", "|", "\"", " ", "\n"][Int(self)] }
-
 type Pieces = List<Piece> where it.size <= 4
 data Cell { pieces: Pieces, is_quoted: Bool, has_space_before: Bool, has_space_after: Bool }
 type Rows = List<[Cell; 3]> where it.size <= 25
 
-fn Cell.value(self) -> Text { @pieces.map(piece => piece.text()).join("") }
+fn Cell.value(self) -> Text { text_of(@pieces) }
 
 fn Cell.written(self, separator: Str) -> Text {
   var text = @value()
@@ -144,7 +142,7 @@ fn Cell.written(self, separator: Str) -> Text {
 
 fn looks_like_ditto(value: Str) -> Bool {
   value.contains("\n")
-    and ["\n", ",", ";", "\t", "|"].any(start => value.replace(" ", "").starts_with(start))
+    and (separator_texts + [Text("\n")]).any(start => value.replace(" ", "").starts_with(start))
 }
 
 // Returns the line on which the first of these rows' cells that looks like a ditto mark begins.
@@ -172,7 +170,7 @@ fn without_dittos(rows: [[Cell; 3]]) -> List<List<Cell>> {
 
 test "a table's cells are read back, however they're separated, quoted and spaced" (drawn: Rows) {
   rows = without_dittos(drawn)
-  separator = each(",", ";", "\t", "|")
+  separator = each(separator_texts)
   header = each(["a", "b", "c"], ["\"a\"", " \"b\"", " \"c\" "]).join(separator)
   lines = rows.map(row => row.map(cell => cell.written(separator)).join(separator))
   sheet = Sheet.parse("{header}\n{lines.join("\n")}")
@@ -183,7 +181,7 @@ test "a table's cells are read back, however they're separated, quoted and space
 }
 
 test "a cell that looks like a ditto mark is refused with its line, and no other is" (rows: Rows) {
-  separator = each(",", ";", "\t", "|")
+  separator = each(separator_texts)
   lines = rows.map(row => row.map(cell => cell.written(separator)).join(separator))
   text = "{["a", "b", "c"].join(separator)}\n{lines.join("\n")}"
   refusal: Refusal? = {
@@ -212,7 +210,7 @@ table Typed    | text: Str {
 type TypedRows = List<[Typed; 3]> where it.size <= 6
 
 test "a ditto mark never makes a row vanish, wherever it's typed" (rows: TypedRows) {
-  separator = each(",", ";", "\t", "|")
+  separator = each(separator_texts)
   line_break = each("\n", "\r\n")
   name_at = each(0..=3)
 
@@ -253,7 +251,7 @@ test "blank lines change only the line numbers, and stay in a quoted cell" (
   last: Blanks,
   ends_with_break: Bool,
 ) {
-  separator = each(",", ";", "\t", "|")
+  separator = each(separator_texts)
   line_break = each("\n", "\r\n")
   start = each("", "\u{feff}")
   columns: List<Text> = ["a", each("b", "b;c,d"), "c"]
@@ -282,13 +280,7 @@ table EmptyCell | text: Str {
   spaced_quotes | " \" \" "
 }
 
-table Between | text: Str {
-  comma       | ","
-  semicolon   | ";"
-  tab         | "\t"
-  bar         | "|"
-}
-
+type Between = Piece where it.is_separator
 type EmptyCells = List<EmptyCell> where 1 <= it.size <= 9
 data EmptyRow { cells: EmptyCells, between: Between }
 type EmptyRows = List<EmptyRow> where it.size <= 3
@@ -301,7 +293,7 @@ const three_row_tables: List<List<Text>> = [
 ]
 
 test "rows of empty cells change only the line numbers" (added: [EmptyRows; 4]) {
-  separator = each(Between.all).text
+  separator = each(separator_texts)
   line_break = each("\n", "\r\n")
   rows = each(three_row_tables).map(row => row.replace("_", separator))
   plain = Sheet.parse(rows.join(line_break))
@@ -334,7 +326,7 @@ fn Sheet.all_cells(self) -> List<List<Text>> { [@headings] + @rows.map(row => ro
 
 // Only a table that was accepted is written back, so none of its cells looks like a ditto mark.
 fn accepted_cell(pieces: [Piece]) -> Text {
-  text = pieces.map(piece => piece.text()).join("")
+  text = text_of(pieces)
   if looks_like_ditto(text) { "a{text}" } else { text }
 }
 

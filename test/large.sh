@@ -1,20 +1,9 @@
 #!/bin/sh
 # Runs the built program, $PROGRAM, on a dictionary's worth of made-up words.
 set -eu
-features=$(dirname "$0")/../demo/features.csv
+. "$(dirname "$0")/helpers.sh"
 
-# Word n spells n's digits as syllables, so that no two words sound the same.
-awk 'BEGIN {
-  split("p b t d k f v s z x h m n l r j", consonants, " ")
-  split("ɪ ɛ ɑ ɔ i u eː oː aː ɛi", vowels, " ")
-  print "word,sounds,frequency"
-  for (n = 1; n <= 100000; n++) {
-    sounds = "ˈ"
-    for (rest = n; rest > 0; rest = int(rest / 160))
-      sounds = sounds consonants[rest % 16 + 1] " " vowels[int(rest / 16) % 10 + 1] " "
-    print "w" n "," sounds "," int(100000 / n)
-  }
-}' > words.csv
+make_words 100000 > words.csv
 
 awk 'BEGIN {
   print "trial,target,picture2,role2,picture3,role3,picture4,role4"
@@ -24,7 +13,7 @@ awk 'BEGIN {
   }
 }' > trials.csv
 
-"$PROGRAM" --features "$features" --pronunciations words.csv --frequencies words.csv \
+"$PROGRAM" --features "$demo/features.csv" --pronunciations words.csv --frequencies words.csv \
   --trials trials.csv --out results --window 200-1400 > summary
 
 test "$(grep -c '^Trial' summary)" = 40

@@ -1,29 +1,28 @@
 #!/bin/sh
 # Runs the built program, $PROGRAM, on the demo. It starts in an empty folder.
 set -eu
-demo=$(dirname "$0")/../demo
+. "$(dirname "$0")/helpers.sh"
 
-"$PROGRAM" --features "$demo/features.csv" --pronunciations "$demo/pronunciations.csv" \
-  --frequencies "$demo/frequencies.csv" --trials "$demo/trials.csv" --out results
+# Runs the demo into the folder $1, and writes the exit code to the file status. $2 may name other
+# trials.
+run_demo() {
+  status=0
+  "$PROGRAM" --features "$demo/features.csv" --pronunciations "$demo/pronunciations.csv" \
+    --frequencies "$demo/frequencies.csv" --trials "${2:-$demo/trials.csv}" --out "$1" || status=$?
+  echo "$status" > status
+}
+
+run_demo results
+test "$(cat status)" = 0
 grep -qx '1,sabel,rhyme,yes' results/competitors.csv
 
 # An input that's named by a link into the results' folder isn't overwritten.
 cp "$demo/trials.csv" results/looks.csv
 ln -s results/looks.csv linked.csv
-status=0
-"$PROGRAM" --features "$demo/features.csv" --pronunciations "$demo/pronunciations.csv" \
-  --frequencies "$demo/frequencies.csv" --trials linked.csv --out results 2> refusal || status=$?
-test "$status" = 2
+run_demo results linked.csv 2> refusal
+test "$(cat status)" = 2
 grep -q 'looks.csv would overwrite an input' refusal
 cmp "$demo/trials.csv" linked.csv
-
-# Runs the demo, and writes the exit code to the file status.
-run_demo() {
-  status=0
-  "$PROGRAM" --features "$demo/features.csv" --pronunciations "$demo/pronunciations.csv" \
-    --frequencies "$demo/frequencies.csv" --trials "$demo/trials.csv" --out "$1" || status=$?
-  echo "$status" > status
-}
 
 # A summary that can't be written is a failure to write, and the message says what was kept.
 run_demo full > /dev/full 2> refusal

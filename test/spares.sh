@@ -1,20 +1,9 @@
 #!/bin/sh
 # Runs the built program, $PROGRAM, on 40,000 words, 200 spoiled trials and 2,000 spares.
 set -eu
-features=$(dirname "$0")/../demo/features.csv
+. "$(dirname "$0")/helpers.sh"
 
-# Word n spells n's digits as syllables, so that no two words sound the same.
-awk 'BEGIN {
-  split("p b t d k f v s z x h m n l r j", consonants, " ")
-  split("ɪ ɛ ɑ ɔ i u eː oː aː ɛi", vowels, " ")
-  print "word,sounds,frequency"
-  for (n = 1; n <= 40000; n++) {
-    sounds = "ˈ"
-    for (rest = n; rest > 0; rest = int(rest / 160))
-      sounds = sounds consonants[rest % 16 + 1] " " vowels[int(rest / 16) % 10 + 1] " "
-    print "w" n "," sounds "," int(40000 / n)
-  }
-}' > words.csv
+make_words 40000 > words.csv
 
 # All three pictures of each trial are planned in the wrong role.
 awk 'BEGIN {
@@ -30,7 +19,7 @@ awk 'BEGIN { print "word"; for (n = 1; n <= 2000; n++) print "w" n * 19 }' > spa
 # The lead is lowered, or these crowded words would leave every trial undecided and beyond mending.
 # Each run adds the processor time so far to the file clock. Other jobs hardly affect that time.
 run() {
-  "$PROGRAM" --features "$features" --pronunciations words.csv --frequencies words.csv \
+  "$PROGRAM" --features "$demo/features.csv" --pronunciations words.csv --frequencies words.csv \
     --lead 0.1 "$@"
   times >> clock
 }

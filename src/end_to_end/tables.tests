@@ -1,8 +1,8 @@
 // How the command reads its tables: their separators, empty rows and ditto marks.
 import server/scenarios { CommandResult, run_command, write_file }
 import ../helpers {
-  demo_features, demo_frequencies, demo_lexicon, demo_pronunciations, demo_spares, demo_trials,
-  trials_header,
+  Piece, demo_features, demo_frequencies, demo_lexicon, demo_pronunciations, demo_spares,
+  demo_trials, separator_texts, text_of, trials_header,
 }
 import ../lexicon { Lexicon, read_frequencies }
 import ../main {
@@ -36,21 +36,14 @@ const annotated_trials = "{trials_header.replace(",", ";")};Duur, ms\n"
   + "5;boom;boot;onset;bed;unrelated;jas;unrelated;\n"
   + "6;hart;harp;onset;deur;unrelated;fiets;unrelated;\n"
 
-table Mark  | text: Str {
-  letter    | "a"
-  space     | " "
-  comma     | ","
-  semicolon | ";"
-  tab       | "\t"
-  bar       | "|"
-}
-
+// These can be in a cell that has no quotes.
+type Mark = Piece where it is not :quote | :line_break
 type Marks = List<Mark> where it.size <= 12
 
 // Rewrites one of the demo's tables with another separator, and with a column of one's own. Its
 // cells all have the same marks as its heading, which is what most misleads a guess.
 fn with_own_column(text: Str, separator: Str, marks: [Mark], is_first: Bool) -> Text {
-  own = "x{marks.map(mark => mark.text).join("").replace(separator.first_bytes(1), "")}x"
+  own = "x{text_of(marks).replace(separator.first_bytes(1), "")}x"
   lines = text.lines().map(line => {
     cells = line.replace(",", separator).replace(".", if separator == ";" { "," } else { "." })
     if is_first { "{own}{separator}{cells}\n" } else { "{cells}{separator}{own}\n" }
@@ -151,7 +144,7 @@ test "each table is read the same, whatever other separators a column of one's o
   marks: Marks,
   is_first: Bool,
 ) {
-  separator = each(",", ";", "\t", "|", ",\t")
+  separator = each(separator_texts + [Text(",\t")])
   lexicon = demo_lexicon()
   sounds = Inventory.read(with_own_column(demo_features, separator, marks, is_first)).sounds
   expect sounds.map(sound => sound.symbol) == lexicon.inventory.sounds.map(sound => sound.symbol)
