@@ -1,6 +1,6 @@
 // What `--spares` prints and saves.
 import server/scenarios { read_file, run_command, write_file }
-import ../helpers { demo_trials }
+import ../helpers { demo_trials, trials_header }
 import ../main {
   bedrijf_trial, bedrijf_words, demo_lines, demo_rows, demo_run, demo_tally, demo_trial,
   expect_refusal_to_keep_results, lists, overwrites_input, result_file, run_trials, run_words,
@@ -77,6 +77,22 @@ test "mended.csv keeps the researcher's own columns, order and capitals" with sc
       == "Condition,Picture4,Role4,Trial,Target,picture2,role2,picture3,role3,Note\n"
         + "Both,fiets,Unrelated,b,kaas,laars,RHYME,kam,onset,laars\n"
         + "Both,sok,Rhyme,a,klok,klomp,onset, muur,unrelated,\"stoel, 1,5\n\nkabel\"\n"
+  })
+}
+
+test "mended.csv replaces a file of any kind, beside an earlier result with CR LF" with scenarios {
+  with_demo(() => {
+    write_file("results/mended.csv", "subject,time,x,y\n1,0,512,384\n")
+    write_file(
+      "results/recognition.csv",
+      "trial,target,word_end_ms,outcome,recognized,time_ms,spoiled\r\n",
+    )
+
+    trial = demo_trial(4)
+    expect run_mending(demo_rows([4]), "zon")
+      == [trial.headline] + trial.warnings + trial.advice + [Text("Mended 1 of 1 spoiled trials")]
+    expect result_file("mended.csv")
+      == "{trials_header}\n4,konijn,koning,onset,zon,unrelated,appel,unrelated\n"
   })
 }
 
@@ -183,6 +199,24 @@ test "an obstacle is named before a lack of spares, even if it's a spare itself"
     lines = run_mending(["1,hart,vis,homophone,pen,onset,touw,unrelated"], each("", "hard harp"))
     expect advice_in(lines) == ["  not mended: hard spoils it even with no picture"]
     expect lines.last() == "Mended 0 of 1 spoiled trials"
+  })
+}
+
+test "a word that's recognized instead keeps a trial from being mended, pictured or not"
+    with scenarios {
+  trials = demo_rows([1, 6]) + [Text("7,kabel,kamer,unrelated,sabel,rhyme,vis,unrelated")]
+  with_demo(() => {
+    expect run_mending(trials, "zon huis", "--lead 0.008 --hold-ms 20") == [
+      "Trial 1, kabel: mistaken for kamer at 120 ms",
+      "Trial 6, hart: mistaken for hand at 160 ms",
+      "  spoiled by hand: not a planned competitor, but it's recognized in the target's place",
+      "  not mended: hand spoils it even with no picture",
+      "Trial 7, kabel: mistaken for kamer at 120 ms",
+      "  spoiled by kamer: planned as unrelated, but its sounds make it onset",
+      "  spoiled by kamer: not a planned competitor, but it's recognized in the target's place",
+      "  not mended: kamer spoils it even with no picture",
+      "Mended 0 of 2 spoiled trials",
+    ]
   })
 }
 

@@ -2,7 +2,8 @@
 import server/scenarios { run_command, write_file }
 import ../helpers { demo_pronunciations, demo_trials, trials_header }
 import ../main {
-  demo_run, demo_trial, fraction, lists, number, result_file, rows_of, usual, with_demo,
+  demo_rows, demo_run, demo_trial, fraction, lists, number, result_file, rows_of, run_trials, usual,
+  with_demo,
 }
 
 test "a target's competitors are listed, whether or not they're pictured" with scenarios {
@@ -121,6 +122,54 @@ test "no rival is blamed if the target couldn't meet the criterion by itself" wi
   with_demo(() => {
     expect run_command("{lists} --trials one.csv --out results {option}").stdout
       == "Trial k, klok: undecided\n"
+  })
+}
+
+test "a trial that nobody could win is still spoiled by a wrong role" with scenarios {
+  with_demo(() => {
+    expect run_trials(demo_rows([3, 4, 6]), "--lead 0.7") == [
+      "Trial 3, klok: undecided",
+      "Trial 4, konijn: undecided",
+      demo_trial(4).warnings[0],
+      "Trial 6, hart: undecided",
+    ]
+  })
+}
+
+test "a higher tolerance lets a distractor pass, but not a homophone" with scenarios {
+  with_demo(() => {
+    expect run_trials(demo_rows([5, 6]), "--tolerance 0.3")
+      == [demo_trial(5).headline, demo_trial(6).headline] + demo_trial(6).warnings
+  })
+}
+
+test "the recognition times follow the network's settings" with scenarios {
+  options = "--sound-ms 50 --silence-ms 600 --excitation 0.08 --inhibition 0.3 --decay 0.06 "
+    + "--mismatch 1.5 --frequency-weight 0.1"
+  with_demo(() => {
+    expect run_trials(demo_rows([1, 2, 3, 5]), options) == [
+      "Trial 1, kabel: recognized at 320 ms",
+      "Trial 2, hamster: recognized at 320 ms",
+      "Trial 3, klok: recognized at 360 ms",
+      "Trial 5, boom: recognized at 290 ms",
+      demo_trial(5).warnings[0],
+    ]
+  })
+}
+
+test "a homophone, or both an onset and a rhyme, may be planned as such" with scenarios {
+  trials: List<Text> = [
+    "1,hart,hard,homophone,harp,onset,fiets,unrelated",
+    "2,boot,brood,onset_and_rhyme,noot,rhyme,muur,unrelated",
+    "3,brood,boot,rhyme,noot,rhyme,muur,unrelated",
+  ]
+  with_demo(() => {
+    expect run_trials(trials, "--onset-sounds 1") == [
+      "Trial 1, hart: undecided",
+      "Trial 2, boot: recognized at 470 ms",
+      "Trial 3, brood: recognized at 300 ms",
+      "  spoiled by boot: planned as rhyme, but its sounds make it onset_and_rhyme",
+    ]
   })
 }
 

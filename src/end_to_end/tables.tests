@@ -6,8 +6,9 @@ import ../helpers {
 }
 import ../lexicon { Lexicon, read_frequencies }
 import ../main {
-  bedrijf_spoiled, bedrijf_trial, bedrijf_words, demo_run, expect_refusal_to_keep_results,
-  run_words, saved_results, usual, with_demo, with_spares,
+  bedrijf_spoiled, bedrijf_trial, bedrijf_words, demo_rows, demo_run, demo_trial,
+  expect_refusal_to_keep_results, run_trials, run_words, saved_results, usual, with_demo,
+  with_spares,
 }
 import ../sounds { Inventory }
 import ../spares { read_spares }
@@ -24,6 +25,8 @@ fn with_dittos(text: Str, starts: [Str]) -> Text {
 
   "{text.lines()[0]},note\n{rows.join("")}"
 }
+
+fn with_semicolons(text: Str) -> Text { text.replace(",", ";").replace(".", ",") }
 
 const sourced_spares =
   "word;Bron (auteur, jaar, pagina)\n" + "zon;Snodgrass, 1980, p. 12\nhuis;Snodgrass, 1980, p. 13\n"
@@ -161,4 +164,27 @@ test "each table is read the same, whatever other separators a column of one's o
   if separator == ",\t" and is_first { return }
   expect read_spares(with_own_column(demo_spares, separator, marks, is_first), lexicon)
     == read_spares(demo_spares, lexicon)
+}
+
+test "tables from different programs can be used together" with scenarios {
+  words = demo_pronunciations
+    .replace(",", "|")
+    .replace("\n", "|\r\n")
+    .replace("sounds|", "sounds|note")
+    .replace("|\r\nkamer", "|\"as in \"\"de kabel\"\",\nnot the verb\"\r\nkamer")
+    .replace("|\r\nhard", "|\"; see hard\"\r\nhard")
+  counts = with_semicolons(demo_frequencies).replace("kabel;9", "kabel;1234,5")
+  with_demo(() => {
+    write_file("words.csv", words)
+    write_file("counts.csv", "\u{feff}{counts}")
+    expect run_trials(demo_rows([1, 6]))
+      == [Text("Trial 1, kabel: recognized at 390 ms"), demo_trial(6).headline]
+        + demo_trial(6).warnings
+  })
+}
+
+test "between semicolons, a frequency with a point is refused" with scenarios {
+  counts = with_semicolons(demo_frequencies).replace("kamer;280", "kamer;1.500")
+  message = "line 3: the frequency of \"kamer\" has to be 0 or more, written as 1234,5"
+  with_demo(() => expect_refusal_to_keep_results(usual, "counts.csv", counts, message))
 }
