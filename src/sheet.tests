@@ -72,6 +72,10 @@ test "a short row with anything in it isn't taken for an empty one" {
   expect Sheet.parse("word\tsounds\n \n\"\t\"\n") fails Refusal { line: some(3), .. }
 }
 
+test "between tabs, a row with just a quoted tab is skipped if it has the header's length" {
+  expect Sheet.parse("a\tb\n\"\t\"\t\nx\ty\n").rows == [Row { line: 3, cells: ["x", "y"] }]
+}
+
 test "a cell that's another separator doesn't leave its row empty" {
   (separator, other) = (each(separator_texts), each(",", ";", "|"))
   if separator == other { return }
@@ -110,14 +114,33 @@ test "a ditto mark is refused at its own line, whatever comes after it" {
   expect Sheet.parse("a,\"\nx,\"\n") fails Refusal { line: some(1), message: ditto_message }
 }
 
+fn refusal_of(text: Str) -> Refusal? {
+  _ = Sheet.parse(text) catch refusal { return refusal }
+  none
+}
+
 test "a fault before a ditto mark is the one that's reported" {
   (row, kind) = each(("x", csv.ErrorKind.wrong_cell_count), ("x,5\"", csv.ErrorKind.bare_quote))
-  _ = Sheet.parse("a,b\n{row}\nx,\"\nx,\"\n") catch refusal {
-    expect refusal == Refusal { line: 2, message: "{kind.message()}" }
-    return
-  }
+  expect refusal_of("a,b\n{row}\nx,\"\nx,\"\n") == Refusal { line: 2, message: "{kind.message()}" }
+}
 
-  panic("the table is refused")
+test "so is a fault earlier in the mark's own row" {
+  (start, kind) = each(
+    ("5\"x\"", csv.ErrorKind.bare_quote),
+    ("\"x\"y", csv.ErrorKind.text_after_quote),
+    ("x\ry", csv.ErrorKind.bare_cr),
+    ("\"x\ny\",x", csv.ErrorKind.wrong_cell_count),
+  )
+  expect refusal_of("a,b\n{start},\"\nx,\"\n") == Refusal { line: 2, message: "{kind.message()}" }
+}
+
+test "cells too many on a ditto mark's own line aren't reported, whatever they hold" {
+  extra = each("\"", "x,\"", "5\"", "\"x\"y,\"")
+  expect refusal_of("a,b\nx,x,{extra}\nx,\"\n") == Refusal { line: 2, message: ditto_message }
+}
+
+test "a quote with text after it is no ditto mark, and its cell runs to the next quote" {
+  expect Sheet.parse("a,b\nx,\" too\ny,z\"\n").rows == [Row { line: 2, cells: ["x", "too\ny,z"] }]
 }
 
 test "other quoted cells aren't taken for ditto marks" {
@@ -184,15 +207,8 @@ test "a cell that looks like a ditto mark is refused with its line, and no other
   separator = each(separator_texts)
   lines = rows.map(row => row.map(cell => cell.written(separator)).join(separator))
   text = "{["a", "b", "c"].join(separator)}\n{lines.join("\n")}"
-  refusal: Refusal? = {
-    _ = Sheet.parse(text)
-    none
-  } catch e {
-    e
-  }
-
   line = ditto_line(rows.map(row => row.map(cell => cell.value())), 2)
-  expect refusal == line.map(_ => Refusal { line, message: ditto_message })
+  expect refusal_of(text) == line.map(_ => Refusal { line, message: ditto_message })
 }
 
 // What a person might type in a cell.
