@@ -2,6 +2,7 @@
 // semicolons, tabs or bars.
 import csv
 import unicode
+import ./quotes { quoted_parts, split_outside_quotes }
 
 // Why an input table was refused. `line` is none if no single line is at fault.
 pub data Refusal { line: Int?, message: Text }
@@ -20,7 +21,45 @@ pub fn Row.refusal(self, message: Str) -> Refusal { Refusal { line: @line, messa
 // Cells are normalized, so that an accent matches however an editor stored it.
 fn cleaned(cell: Str) -> Text { unicode.nfc(unicode.trim(cell)) }
 
+fn column_name(heading: Str) -> Text { cleaned(heading).lower_ascii() }
+
 const separators: List<csv.Separator> = [',', ';', '\t', '|']
+const line_breaks = ascii_set("\r\n")
+const cell_ends = ascii_set_where(c => line_breaks.has(c) or separators.any(known => known == c))
+
+// A row before it's split into cells, with its line break. A quoted cell may give it several lines.
+data WrittenRow { line: Int, text: Str }
+
+fn written_rows(text: Str) -> List<WrittenRow> {
+  var rows = List<WrittenRow>(), line = 1
+  for row in split_outside_quotes(text.trim_prefix("\u{feff}"), '\n') {
+    rows.push(WrittenRow { line, text: row })
+    line += row.count("\n")
+  }
+
+  rows
+}
+
+// Puts each row on its own line number, so that the reader's line numbers are those of the file.
+fn laid_out(rows: [WrittenRow]) -> Text {
+  var text = "", line = 1
+  for row in rows {
+    for _ in line..row.line { text.push('\n') }
+    text.add(row.text)
+    line = row.line + row.text.count("\n")
+  }
+
+  text
+}
+
+fn strict_csv(rows: [WrittenRow], separator: csv.Separator) -> Text {
+  csv.repair(laid_out(rows), separator, csv.Leniency { trim_around_quotes: true })
+}
+
+// Returns none if the row can't be read with this separator.
+fn WrittenRow.cells(self, separator: csv.Separator) -> List<Text>? {
+  csv.rows(strict_csv([self], separator), separator).first() catch _ { none }
+}
 
 fn is_empty_cell(written: Str) -> Bool {
   cell = unicode.trim(written)
@@ -28,134 +67,105 @@ fn is_empty_cell(written: Str) -> Bool {
 }
 
 // A row of empty cells may have any one separator. But if it has the table's, it's split at that.
-fn is_empty_row(line: Str, table_separator: csv.Separator?) -> Bool {
-  if line.has('\r') { return false }  // The reader refuses a lone CR.
+fn WrittenRow.is_empty(self, table_separator: csv.Separator?) -> Bool {
+  line = @text.trim_suffix("\n").trim_suffix("\r")
+  if line.find_in(line_breaks) is not none { return false }  // It's a ditto mark or a lone CR.
   if table_separator is some(own) and line.has(own) { return line.split(own).all(is_empty_cell) }
   separators.any(separator => line.split(separator).all(is_empty_cell))
 }
 
-// The reader only skips lines that are empty. The line breaks stay, to keep the line numbers.
-fn with_empty_rows_cleared(text: Str, separator: csv.Separator?) -> Text {
-  var lines = List<Str>(), quotes = 0
-  for line in text.trim_prefix("\u{feff}").split('\n') {
-    is_in_quotes = quotes % 2 == 1
-    lines.push(
-      if not is_in_quotes and is_empty_row(line.trim_suffix("\r"), separator) { "" } else { line }
-    )
-    quotes += line.count("\"")
-  }
-
-  lines.join("\n")
-}
-
-const line_breaks = ascii_set("\r\n")
-
-// Returns the header without what's between quotes, which may go on for several lines.
-fn unquoted_header(text: Str) -> Text {
-  var header = ""
-  for at, piece in text.trim_chars(line_breaks).split('"').list() {
-    if at % 2 == 1 { continue }
-    (line, rest) = piece.cut('\n')
-    header.add(line)
-    if rest is not none { break }
-  }
-
-  header
-}
-
-fn strict_csv(text: Str, separator: csv.Separator) -> Text {
-  csv.repair(text, separator, csv.Leniency { trim_around_quotes: true })
-}
-
-fn column_name(heading: Str) -> Text { cleaned(heading).lower_ascii() }
-
-fn has_columns(text: Str, separator: csv.Separator, needed: [Text]) -> Bool {
-  strict = strict_csv(text, separator)
-  var reader = csv.reader(strict, separator)
-  _ = reader.next() catch _ { return false }  // The header's quotes don't suit this separator.
-  needed.all(name => reader.row.any(heading => column_name(heading) == name))
-}
-
 // The header decides, if it has just one kind of separator outside quotes, or just one that gives
-// it the columns that are needed. Otherwise the rows do.
-fn separator_of(text: Str, needed: [Text]) -> csv.Separator {
-  header = unquoted_header(text)
-  present = separators.filter(separator => header.has(separator))
+// it the columns that are needed. Otherwise the rows do. Empty rows have no say.
+fn separator_of(rows: [WrittenRow], needed: [Text]) -> csv.Separator {
+  filled = rows.filter(row => not row.is_empty(none))
+
+  // A line of stray CRs will be refused, and isn't taken for the header.
+  header = filled.first_where(row => row.text.trim_chars(line_breaks) != "")?.text else ""
+  present = separators.filter(separator => split_outside_quotes(header, separator).size > 1)
   if present.size == 1 { return present[0] }
 
-  fitting = present.filter(separator => has_columns(text, separator, needed))
+  fitting = present.filter(separator => {
+    headings = filled[0].cells(separator) else return false
+    needed.all(name => headings.any(heading => column_name(heading) == name))
+  })
+
   if fitting.size == 1 { return fitting[0] }
 
   // A space beside a quoted cell would mislead the guess.
+  text = laid_out(filled)
   lines = text.split('\n').filter(line => line != "" and line != "\r")
   csv.guess_separator(lines.join("\n").replace(" ", ""))
 }
 
-// A ditto mark is alone in its cell, so what comes after it ends the cell.
-fn follows_like_ditto(after: Str) -> Bool {
-  for char in after.chars {
-    if char is '\r' | '\n' | ',' | ';' | '\t' | '|' { return true }
-    if not char.is_space() { return false }
-  }
-
-  false
+// A ditto mark is alone in its cell, and stays open past the end of its line. `after` is what it
+// would swallow.
+fn is_ditto_mark(after: Str) -> Bool {
+  after.find_in(line_breaks) is not none
+    and after.find_in(cell_ends) is some(end)
+    and after[..end].chars.all(char => char.is_space())
 }
 
-// Returns the position of the first quote that looks like a ditto mark, and stays open past the end
-// of its line.
-fn find_ditto_mark(text: Str) -> Size? {
-  var start = 0, is_in_quotes = false, is_doubled = false, suspect: Size? = none
-  for piece in text.split('"') {
-    if is_in_quotes {
-      if not is_doubled {
-        suspect = if follows_like_ditto(piece) { start - 1 } else { none }
-      }
+// Returns the part of the row that comes before its first ditto mark, if it has one.
+fn WrittenRow.before_ditto_mark(self) -> Str? {
+  mark = try quoted_parts(@text).first_where(part => is_ditto_mark(@text[part.start + 1..part.end]))
+  @text[..mark.start]
+}
 
-      if suspect is not none and piece.find_in(line_breaks) is not none { return suspect }
-    }
+// Says whether a row has a fault that comes before its ditto mark, in a table of `width` columns.
+// Cells too many on the mark's own line are no such fault, whatever they hold.
+fn has_fault_before_mark(line: Int, before: Str, separator: csv.Separator, width: Int?) -> Bool {
+  as_empty_cell = "{before}\"\""
+  cells = split_outside_quotes(as_empty_cell, separator)
+  fitting = cells.first_items(width else cells.size)
+  if fitting.size < cells.size and before.has('\n') { return true }
 
-    is_doubled = start > 0 and piece.is_empty()
-    is_in_quotes = not is_in_quotes
-    start += piece.size + 1
-  }
-
-  none
+  text = fitting.join("")
+  WrittenRow { line, text }.cells(separator) is none
 }
 
 const ditto_message = "this quote looks like a ditto mark, and would swallow the rows below it, "
   + "so write the cell out or leave it empty"
 
-// `needed` names the columns that the table must have, which helps to find its separator. With
-// `verbatim`, the same rows are read, but their cells keep their spaces and accents as written.
-pub fn Sheet.parse(text: Str, needed: [Text] = [], verbatim: Bool = false) -> Sheet {
-  separator = separator_of(with_empty_rows_cleared(text, none), needed)
-  strict = strict_csv(with_empty_rows_cleared(text, separator), separator)
+// Only the first fault is reported, so this leaves a ditto mark alone if a fault comes before it.
+fn refuse_ditto_mark(rows: [WrittenRow], separator: csv.Separator) {
+  for at, row in rows {
+    before = row.before_ditto_mark() else continue
+    above = read_cells(rows[..at], separator, verbatim: true)
+    width: Int? = if above.columns.is_empty() { none } else { above.columns.size }
+    if has_fault_before_mark(row.line, before, separator, width) { return }
+    fail Refusal { line: row.line + before.count("\n"), message: ditto_message }
+  }
+}
 
-  // The reader only gets as far as a ditto mark. So it fails there, or at an earlier fault.
-  ditto = find_ditto_mark(strict)
-  readable = if ditto is some(at) { strict[..=at] } else { strict }
+fn read_cells(written: [WrittenRow], separator: csv.Separator, verbatim: Bool) -> Sheet {
+  strict = strict_csv(written, separator)
   {
-    var reader = csv.named_reader(readable, separator), rows = List<Row>()
+    var reader = csv.named_reader(strict, separator), rows = List<Row>()
     headings = reader.names
     reader.rename_columns(column_name)
     while reader.next() {
       cells = reader.row.map(cell => cleaned(cell))
 
-      // Between tabs, a row with a quoted tab wasn't cleared, since that may be two ditto marks.
+      // Between tabs, a quoted tab may be two ditto marks. So its row is only known to be empty
+      // here, once the reader has found it to have the right length.
       if cells.all(cell => cell.is_empty()) { continue }
       rows.push(Row { line: reader.line, cells: if verbatim { reader.row } else { cells } })
     }
 
     Sheet { headings, columns: reader.names, rows, separator }
   } catch e {
-    is_at_ditto = ditto is not none
-      and e.line == readable.count("\n") + 1
-      and e.kind is :unclosed_quote | :wrong_cell_count
-    fail Refusal {
-      line: e.line,
-      message: if is_at_ditto { ditto_message } else { "{e.kind.message()}" },
-    }
+    fail Refusal { line: e.line, message: "{e.kind.message()}" }
   }
+}
+
+// `needed` names the columns that the table must have, which helps to find its separator. With
+// `verbatim`, the same rows are read, but their cells keep their spaces and accents as written.
+pub fn Sheet.parse(text: Str, needed: [Text] = [], verbatim: Bool = false) -> Sheet {
+  var rows = written_rows(text)
+  separator = separator_of(rows, needed)
+  rows.retain(row => not row.is_empty(separator))
+  refuse_ditto_mark(rows, separator)
+  read_cells(rows, separator, verbatim)
 }
 
 // Returns the position of a column that the table must have.
@@ -170,7 +180,7 @@ pub fn Sheet.set(edit self, row: Size, name: Str, cell: Str) {
 }
 
 // csv.Writer would leave the other separators bare, and one might then be taken for the table's.
-const needs_quotes = ascii_set(",;\t|\"\r\n")
+const needs_quotes = ascii_set_where(c => cell_ends.has(c) or c == '"')
 
 fn comma_separated_line(cells: [Text]) -> Text {
   written = cells.map(cell => {
