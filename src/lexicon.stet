@@ -2,7 +2,7 @@
 import ./pronunciation {
   Malformed, OnsetSize, Pronunciation, Relation, UnmarkedStress, begin_alike, end_alike,
 }
-import ./sheet { Sheet }
+import ./sheet { Sheet, read_table }
 import ./sounds { Inventory, UnknownSound }
 
 // A position in a lexicon's list of words.
@@ -27,9 +27,7 @@ fn parse_frequency(cell: Str, has_decimal_comma: Bool) -> Frequency? {
 }
 
 pub fn read_frequencies(text: Str) -> Map<Text, Frequency> {
-  sheet = Sheet.parse(text, ["word", "frequency"])
-  word_column = sheet.column("word")
-  frequency_column = sheet.column("frequency")
+  (sheet, [word_column, frequency_column]) = read_table(text, ["word", "frequency"])
   has_decimal_comma = sheet.separator == ';'
   example = if has_decimal_comma { "1234,5" } else { "1234.5" }
 
@@ -44,7 +42,7 @@ pub fn read_frequencies(text: Str) -> Map<Text, Frequency> {
   frequencies
 }
 
-const word_columns: List<Text> = ["word", "sounds"]
+const word_columns: [Str; 2] = ["word", "sounds"]
 
 pub fn Lexicon.read(
   text: Str,
@@ -74,9 +72,7 @@ pub fn Lexicon.read(
     }
   }
 
-  sheet = Sheet.parse(text, word_columns)
-  word_column = sheet.column("word")
-  sounds_column = sheet.column("sounds")
+  (sheet, [word_column, sounds_column]) = read_table(text, word_columns)
 
   var words = List<Word>(), by_spelling = Map<Text, WordId>()
   for row in sheet.rows {

@@ -1,5 +1,6 @@
 // A table as a researcher exports it: a header row, and cells that are separated by commas,
 // semicolons, tabs or bars.
+import arrays
 import csv
 import unicode
 import ./quotes { quoted_parts, split_outside_quotes }
@@ -76,7 +77,7 @@ fn WrittenRow.is_empty(self, table_separator: csv.Separator?) -> Bool {
 
 // The header decides, if it has just one kind of separator outside quotes, or just one that gives
 // it the columns that are needed. Otherwise the rows do. Empty rows have no say.
-fn separator_of(rows: [WrittenRow], needed: [Text]) -> csv.Separator {
+fn separator_of(rows: [WrittenRow], needed: [Str]) -> csv.Separator {
   filled = rows.filter(row => not row.is_empty(none))
 
   // A line of stray CRs will be refused, and isn't taken for the header.
@@ -160,7 +161,7 @@ fn read_cells(written: [WrittenRow], separator: csv.Separator, verbatim: Bool) -
 
 // `needed` names the columns that the table must have, which helps to find its separator. With
 // `verbatim`, the same rows are read, but their cells keep their spaces and accents as written.
-pub fn Sheet.parse(text: Str, needed: [Text] = [], verbatim: Bool = false) -> Sheet {
+pub fn Sheet.parse(text: Str, needed: [Str] = [], verbatim: Bool = false) -> Sheet {
   var rows = written_rows(text)
   separator = separator_of(rows, needed)
   rows.retain(row => not row.is_empty(separator))
@@ -169,9 +170,16 @@ pub fn Sheet.parse(text: Str, needed: [Text] = [], verbatim: Bool = false) -> Sh
 }
 
 // Returns the position of a column that the table must have.
-pub fn Sheet.column(self, name: Str) -> Size {
+fn Sheet.column(self, name: Str) -> Size {
   @columns.find_where(column => column == name)
     else fail Refusal { line: none, message: "there is no column called \"{name}\"" }
+}
+
+// Reads a table that must have these columns, and returns the position of each.
+pub fn read_table<n>(text: Str, needed: [Str; n]) -> (Sheet, [Size; n]) {
+  sheet = Sheet.parse(text, needed)
+  positions = arrays.map(needed, name => sheet.column(name))
+  (sheet, positions)
 }
 
 pub fn Sheet.set(edit self, row: Size, name: Str, cell: Str) {

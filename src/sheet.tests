@@ -94,6 +94,14 @@ test "a missing column is refused by name" {
   }
 }
 
+test "the needed columns are found in any order, and the first that's missing is named" {
+  expect read_table("n,Sounds,word\n", ["word", "sounds"]).1 == [2, 1]
+  expect read_table("n,word\n", ["word", "sounds", "frequency"]) fails Refusal {
+    line: none,
+    message: "there is no column called \"sounds\"",
+  }
+}
+
 test "a ditto mark is refused at its own line, whatever comes after it" {
   rows = each(
     "x,\"\nx,\"\n",

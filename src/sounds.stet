@@ -1,5 +1,5 @@
 // The speech sounds that the researcher defines, and how much any two of them differ.
-import ./sheet { Refusal, Sheet }
+import ./sheet { Refusal, Sheet, read_table }
 
 // A position in an inventory's list of sounds.
 pub type SoundId = Size
@@ -15,7 +15,7 @@ pub data UnknownSound { symbol: Text }
 // IPA's mark for primary stress, and the apostrophe that ASCII alphabets use for it.
 pub const stress_marks: List<Text> = ["ˈ", "'"]
 
-const sound_columns: List<Text> = ["sound", "vowel"]
+const sound_columns: [Str; 2] = ["sound", "vowel"]
 
 // Every column but `sound` and `vowel` is a feature.
 pub fn Inventory.read(text: Str) -> Inventory {
@@ -28,9 +28,7 @@ pub fn Inventory.read(text: Str) -> Inventory {
       }
   }
 
-  sheet = Sheet.parse(text, sound_columns)
-  symbol_column = sheet.column("sound")
-  vowel_column = sheet.column("vowel")
+  (sheet, [symbol_column, vowel_column]) = read_table(text, sound_columns)
 
   var sounds = List<Sound>()
   for row in sheet.rows {

@@ -3,10 +3,10 @@ import ./fit { Level }
 import ./lexicon { Lexicon, WordId }
 import ./network { Race }
 import ./pronunciation { OnsetSize }
-import ./sheet { Sheet }
+import ./sheet { Sheet, read_table }
 import ./trials { Picture, word_in }
 
-const spare_columns: List<Text> = ["word"]
+const spare_columns: [Str; 1] = ["word"]
 
 // Returns the spares in the order of their rows.
 pub fn read_spares(text: Str, lexicon: Lexicon) -> List<WordId> {
@@ -18,8 +18,7 @@ pub fn read_spares(text: Str, lexicon: Lexicon) -> List<WordId> {
 
   claim if succeeds { result.all_distinct(spare => spare) }
 
-  sheet = Sheet.parse(text, spare_columns)
-  column = sheet.column("word")
+  (sheet, [column]) = read_table(text, spare_columns)
 
   var spares = List<WordId>(), seen = Set<WordId>()
   for row in sheet.rows {

@@ -1,7 +1,7 @@
 // The planned trials. In each, the listener hears the target while looking at four pictures.
 import ./lexicon { Lexicon, WordId }
 import ./pronunciation { Relation }
-import ./sheet { Row, Sheet }
+import ./sheet { Row, Sheet, read_table }
 
 // A picture other than the target's, and how the researcher means it to be related to the target.
 pub data Picture { word: WordId, planned: Relation }
@@ -71,7 +71,7 @@ pub spec fn Picture.is_written_as(self, word: [u8], role: [u8], lexicon: Lexicon
   lexicon.spells(@word, word) and @planned.name == role.lower_ascii()
 }
 
-pub const trial_columns: List<Text> = [
+pub const trial_columns: [Str; 8] = [
   "trial", "target", "picture2", "role2", "picture3", "role3", "picture4", "role4",
 ]
 
@@ -82,12 +82,8 @@ pub fn read_trials(text: Str, lexicon: Lexicon) -> List<Trial> {
       and every row, trial in result { trial.is_written_in(parsed, row, lexicon) }
   }
 
-  sheet = Sheet.parse(text, trial_columns)
-  name_column = sheet.column("trial")
-  target_column = sheet.column("target")
-  second = (sheet.column("picture2"), sheet.column("role2"))
-  third = (sheet.column("picture3"), sheet.column("role3"))
-  fourth = (sheet.column("picture4"), sheet.column("role4"))
+  (sheet, columns) = read_table(text, trial_columns)
+  [name_column, target_column, picture2, role2, picture3, role3, picture4, role4] = columns
 
   var trials = List<Trial>(), names = Set<Text>()
   for at, row in sheet.rows {
@@ -101,9 +97,9 @@ pub fn read_trials(text: Str, lexicon: Lexicon) -> List<Trial> {
 
     target = word_in(row, target_column, lexicon)
     others: List<Picture> = [
-      picture_in(row, second, lexicon),
-      picture_in(row, third, lexicon),
-      picture_in(row, fourth, lexicon),
+      picture_in(row, (picture2, role2), lexicon),
+      picture_in(row, (picture3, role3), lexicon),
+      picture_in(row, (picture4, role4), lexicon),
     ]
 
     if not all_differ(target, others) { fail row.refusal("the four pictures have to differ") }
