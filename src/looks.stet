@@ -9,6 +9,10 @@ pub type Focus = Decimal(2) where 0 <= it <= 100
 // The eyes follow the activations `delay_steps` later, since an eye movement takes time to plan.
 pub data Gaze { focus: Focus, delay_steps: Size }
 
+// Returns the step whose activations the eyes follow. Until the delay has passed, they still
+// reflect the network at rest.
+pub fn Gaze.followed_step(self, step: Size) -> Size { max(step - @delay_steps, 0) }
+
 const all_looks = 10_000  // The share 1, in units.
 
 // This is the weight of the most active picture. It's so large that rounding the others' weights
@@ -177,7 +181,6 @@ pub fn looks_over_time(curves: [List<Level>], gaze: Gaze) -> List<List<Share>> {
   claim are_looks_for(result, curves, gaze)
 
   List.filled_by(curves[0].size + gaze.delay_steps, step => {
-    // Until the delay has passed, the eyes still reflect the network at rest.
-    shares_of(curves.map(curve => curve[max(step - gaze.delay_steps, 0)]), gaze.focus)
+    shares_of(curves.map(curve => curve[gaze.followed_step(step)]), gaze.focus)
   })
 }

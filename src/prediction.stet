@@ -35,6 +35,7 @@ pub data Prediction {
   pictured: List<Curve>,     // in the trial's order, with the target first
   rivals: List<Curve>,       // words with no picture, strongest first
   looks: List<List<Share>>,  // for each step, the share of each of `pictured`
+  gaze: Gaze,                // how `looks` follow `pictured`
 }
 
 // Returns how a word sounds like the target, which is unrelated unless it's one of the competitors.
@@ -92,7 +93,7 @@ pub fn predict(
   spec unopposed =
     outcome_of(listen_alone(trial.target, lexicon, settings.network), settings.criterion)
 
-  claim result.trial == trial
+  claim result.trial == trial and result.gaze == settings.gaze
   claim result.outcome == outcome_of(played, settings.criterion)
   claim is_right_outcome(result.outcome, played, settings.criterion)
   claim result.pictured.map(curve => curve.word)
@@ -188,6 +189,7 @@ pub fn predict(
     stand_ins,
     competitors: competitors_of(trial.target, lexicon, settings.onset_size),
     looks: looks_over_time(pictured.map(curve => curve.activations), settings.gaze),
+    gaze: settings.gaze,
     pictured,
     rivals: rivals.map(word => Curve { word, activations: race.curve(word) }),
   }

@@ -32,8 +32,8 @@ pub fn headline(prediction: Prediction, lexicon: Lexicon) -> Text {
 }
 
 pub fn looks_in(window: Window, prediction: Prediction, lexicon: Lexicon) -> Text {
-  Prediction { looks, pictured, .. } = prediction
-  percents = mean_looks(looks, pictured.map(curve => curve.activations), window)
+  Prediction { looks, pictured, gaze, .. } = prediction
+  percents = mean_looks(looks, pictured.map(curve => curve.activations), gaze, window)
     else return "looks {window} ms: the trial ends at {(looks.size - 1) * step_ms} ms"
   figures =
     List.filled_by(pictured.size, at => "{lexicon.spelling(pictured[at].word)} {percents[at]}%")

@@ -1,5 +1,92 @@
 part of window
 
+spec fn are_standings_for(
+  standings: Standings,
+  looks: [List<Share>],
+  curves: [List<Level>],
+  window: Window,
+  gaze: Gaze,
+) -> Bool {
+  standings.totals.size == curves.size
+    and standings.activity.size == curves.size
+    and standings.outranks.size == curves.size
+    and every a in 0..curves.size {
+      (if all_add_up(looks, curves.size) { standings.totals[a] == total_in(window, looks, a) })
+        and standings.activity[a] == activity_in(window, curves[a], gaze)
+        and standings.outranks[a].size == curves.size
+        and every b in 0..curves.size {
+          standings.outranks[a][b] == outranks(curves, a, b, window, gaze)
+        }
+    }
+}
+
+spec fn need_no_trade(percents: [Int], outranking: [List<Bool>]) -> Bool {
+  every a in 0..percents.size {
+    every b in 0..percents.size {
+      if outranking[a][b] { percents[a] >= percents[b] }
+    }
+  }
+}
+
+// Rounding and then trading leaves the figures near their means, and fairly rounded.
+proof fn figures_are_fair(
+  percents: [Int],
+  rounded: [Int],
+  standings: Standings,
+  looks: [List<Share>],
+  curves: [List<Level>],
+  window: Window,
+  gaze: Gaze,
+) {
+  require end_of(window) <= looks.size, are_standings_for(standings, looks, curves, window, gaze)
+  require divide(100, standings.totals, standings.activity) == rounded
+  require is_ordering(standings.outranks, curves.size)
+  require are_from_trades(percents, rounded, standings.outranks)
+
+  claim if are_four_in_step(looks, curves, gaze) { are_near_means(percents, looks, window) }
+  claim if all_add_up(looks, curves.size) {
+    are_fairly_rounded(percents, looks, curves, window, gaze)
+  }
+
+  Standings { totals, activity, outranks: outranking } = standings
+  shown = looks[start_of(window)..end_of(window)]
+  if all_add_up(looks, curves.size) { totals_add_up(shown, totals.map(total => Int(total))) }
+
+  prove if are_four_in_step(looks, curves, gaze) { are_near_means(percents, looks, window) } by {
+    prove every a in 0..4 {
+      every b in 0..4 {
+        if outranking[a][b] { totals[b] - totals[a] <= shown.size }
+      }
+    } by {
+      totals_are_close(shown, a, b)
+    }
+
+    trades_stay_near(percents, rounded, totals, outranking, shown.size)
+  }
+
+  prove every a in 0..curves.size {
+    every b in 0..curves.size {
+      if outranking[a][b] { (activity[a], -a) >= (activity[b], -b) }
+    }
+  } by {
+    activity_follows(curves[a], curves[b], window, gaze)
+  }
+
+  prove every at in 0..curves.size {
+    if all_add_up(looks, curves.size) and is_undisputed(at, looks, curves, window, gaze) {
+      percents[at] == rounded[at]
+    }
+  } by {
+    prove every other in 0..curves.size {
+      if outranking[other][at] { rounded[other] >= rounded[at] }
+    }
+
+    prove every other in 0..curves.size {
+      if outranking[at][other] { rounded[other] <= rounded[at] }
+    }
+  }
+}
+
 // The pictures' totals add up to all the looks of each step.
 proof fn totals_add_up(looks: [List<Share>], totals: [Int]) {
   require all_add_up(looks, totals.size)
@@ -23,23 +110,23 @@ proof fn sums_differ(totals: [Int], rest: [Int], shares: [Share]) {
   if totals.size > 0 { sums_differ(totals[1..], rest[1..], shares[1..]) }
 }
 
-spec fn is_ordering(priority: [List<Bool>], count: Int) -> Bool {
-  priority.size == count
-    and (every a, row in priority { row.size == count and row[a] })
+spec fn is_ordering(outranking: [List<Bool>], count: Int) -> Bool {
+  outranking.size == count
+    and (every a, row in outranking { row.size == count and row[a] })
     and every a in 0..count {
       every b in 0..count {
         every c in 0..count {
-          if priority[a][b] and priority[b][c] { priority[a][c] }
+          if outranking[a][b] and outranking[b][c] { outranking[a][c] }
         }
       }
     }
 }
 
-// A figure only falls to that of a picture with priority over it, and only rises the other way.
-spec fn are_from_trades(percents: [Int], rounded: [Int], priority: [List<Bool>]) -> Bool {
+// A figure only falls to that of a picture that outranks it, and only rises the other way.
+spec fn are_from_trades(percents: [Int], rounded: [Int], outranking: [List<Bool>]) -> Bool {
   percents.size == rounded.size and every at, percent in percents {
-    (any above in 0..rounded.size { priority[above][at] and rounded[above] <= percent })
-      and any below in 0..rounded.size { priority[at][below] and percent <= rounded[below] }
+    (any above in 0..rounded.size { outranking[above][at] and rounded[above] <= percent })
+      and any below in 0..rounded.size { outranking[at][below] and percent <= rounded[below] }
   }
 }
 
@@ -60,16 +147,16 @@ proof fn trades_stay_near(
   percents: [Int],
   rounded: [Int],
   totals: [Size],
-  priority: [List<Bool>],
+  outranking: [List<Bool>],
   times: Int,
 ) {
-  require rounded.size == 4, totals.size == 4, times > 0, is_ordering(priority, 4)
+  require rounded.size == 4, totals.size == 4, times > 0, is_ordering(outranking, 4)
   require rounded.sum() == 100, totals.sum() == 10_000 * times
-  require are_from_trades(percents, rounded, priority)
+  require are_from_trades(percents, rounded, outranking)
   require every a in 0..4 {
     every b in 0..4 {
       100 * (totals[a] - totals[b]) - (rounded[a] - rounded[b]) * totals.sum() <= totals.sum()
-        and if priority[a][b] { totals[b] - totals[a] <= times }
+        and if outranking[a][b] { totals[b] - totals[a] <= times }
     }
   }
 
@@ -99,25 +186,24 @@ proof fn trades_stay_near(
 }
 
 // A curve that's never below another has as much activity in all, and more unless they're equal.
-proof fn activity_follows(a: [Level], b: [Level], window: Window, delay: Int) {
-  claim if is_never_less_active(a, b, window, delay) {
-    activity_in(window, a, delay) >= activity_in(window, b, delay)
-      and (is_never_less_active(b, a, window, delay)
-        or activity_in(window, a, delay) > activity_in(window, b, delay))
+proof fn activity_follows(a: [Level], b: [Level], window: Window, gaze: Gaze) {
+  claim if is_never_less_active(a, b, window, gaze) {
+    activity_in(window, a, gaze) >= activity_in(window, b, gaze)
+      and (is_never_less_active(b, a, window, gaze)
+        or activity_in(window, a, gaze) > activity_in(window, b, gaze))
   }
 
-  gaps_add_up(a, b, window.from_ms / 10, window.to_ms / 10 + 1, delay)
+  gaps_add_up(a, b, start_of(window), end_of(window), gaze)
 }
 
-proof fn gaps_add_up(a: [Level], b: [Level], from: Int, to: Int, delay: Int) {
+proof fn gaps_add_up(a: [Level], b: [Level], from: Int, to: Int, gaze: Gaze) {
   decreases to - from
 
-  claim if every step in from..to { followed(a, step, delay) >= followed(b, step, delay) } {
-    gap = range_list(from, to).sum(step => followed(a, step, delay))
-      - range_list(from, to).sum(step => followed(b, step, delay))
-    gap >= 0
-      and every step in from..to { followed(a, step, delay) - followed(b, step, delay) <= gap }
+  claim if every step in from..to { followed(a, step, gaze) >= followed(b, step, gaze) } {
+    gap = range_list(from, to).sum(step => followed(a, step, gaze))
+      - range_list(from, to).sum(step => followed(b, step, gaze))
+    gap >= 0 and every step in from..to { followed(a, step, gaze) - followed(b, step, gaze) <= gap }
   }
 
-  if from < to { gaps_add_up(a, b, from, to - 1, delay) }
+  if from < to { gaps_add_up(a, b, from, to - 1, gaze) }
 }
