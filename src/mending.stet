@@ -1,9 +1,7 @@
 // Replaces the pictures that spoil a trial with spares.
 import ./lexicon { Lexicon, WordId }
 import ./matching { nearest }
-import ./network { listen, listen_alone }
-import ./prediction { Prediction, Settings, predict }
-import ./recognition { outcome_of }
+import ./prediction { Prediction, Settings, hear, predict }
 import ./spoilers { spoils_unpictured }
 import ./trials { Picture, Trial }
 
@@ -131,40 +129,21 @@ pub proof fn mended_trial_is_clean(
   if predict(planned, lexicon, settings, spares) returns before
       and mends(mended, before)
       and predict(mended, lexicon, settings, later_spares) returns after
-      and listen(
-        lexicon.words[planned.target].pronunciation.sounds,
-        lexicon,
-        settings.network,
-      ) returns race
-      and outcome_of(
-        listen_alone(planned.target, lexicon, settings.network),
-        settings.criterion,
-      ) returns alone {
+      and hear(planned.target, lexicon, settings) returns hearing {
     if after.spoilers.first() is some(spoiler) {
       prove after.spoilers.has(spoiler)
 
       // A picture that stayed was blameless, and a new one suits its role.
-      prove not spoiler.is_faulty_picture(
-        mended, race, lexicon, settings.onset_size, settings.tolerance,
-      ) by {
+      prove not spoiler.is_faulty_picture(mended, hearing, lexicon, settings.onset_size) by {
         prove before.spoilers.has(spoiler)
-          or not spoiler.is_faulty_picture(
-            planned, race, lexicon, settings.onset_size, settings.tolerance,
-          )
+          or not spoiler.is_faulty_picture(planned, hearing, lexicon, settings.onset_size)
       }
 
       // A word that changes the outcome now was blamed before, and so would have been an obstacle.
-      prove spoiler.changed_outcome(
-        mended, race, before.outcome, alone, settings.criterion, settings.tolerance,
-      )
-      prove spoils_unpictured(
-        spoiler.word, planned.target, race, before.outcome, alone, settings.criterion,
-        settings.tolerance,
-      )
+      prove spoiler.changed_outcome(mended, hearing)
+      prove spoils_unpictured(spoiler.word, planned.target, hearing)
       prove every blamed in before.spoilers { blamed.word != spoiler.word }
-      prove not spoiler.changed_outcome(
-        planned, race, before.outcome, alone, settings.criterion, settings.tolerance,
-      )
+      prove not spoiler.changed_outcome(planned, hearing)
       prove every at, picture in planned.others {
         if picture.word == spoiler.word { mended.others[at] == picture }
       }

@@ -6,9 +6,7 @@ import ./network { Parameters, Race, listen, listen_alone }
 import ./pronunciation { OnsetSize, Relation }
 import ./recognition { Criterion, Outcome, is_right_outcome, outcome_of }
 import ./spares { stand_ins_for, suits_role }
-import ./spoilers {
-  Spoiler, first_obstacle, spoilers_of_outcome, spoiling_pictures, spoils_unpictured,
-}
+import ./spoilers { Hearing, Spoiler, Verdict, judge, spoils_unpictured }
 import ./trials { Picture, Trial }
 
 pub data Settings {
@@ -83,6 +81,22 @@ fn strongest_rivals(race: Race, trial: Trial, lexicon: Lexicon, count: Size) -> 
   rivals.first_items(count).map(((word, _)) => word)
 }
 
+// Plays the target to the network, both among its rivals and alone.
+pub fn hear(target: WordId, lexicon: Lexicon, settings: Settings) -> Hearing {
+  spec played = listen(lexicon.words[target].pronunciation.sounds, lexicon, settings.network)
+  spec unopposed = listen_alone(target, lexicon, settings.network)
+
+  claim result.race == played and result.outcome == outcome_of(played, settings.criterion)
+  claim result.wins_alone == (outcome_of(unopposed, settings.criterion) is not :undecided)
+  claim result.criterion == settings.criterion and result.tolerance == settings.tolerance
+
+  Settings { network, criterion, tolerance, .. } = settings
+  race = listen(lexicon.words[target].pronunciation.sounds, lexicon, network)
+  outcome = outcome_of(race, criterion)
+  wins_alone = outcome_of(listen_alone(target, lexicon, network), criterion) is not :undecided
+  Hearing { race, outcome, wins_alone, criterion, tolerance }
+}
+
 pub fn predict(
   trial: Trial,
   lexicon: Lexicon,
@@ -90,8 +104,7 @@ pub fn predict(
   spares: [WordId] = [],
 ) -> Prediction {
   spec played = listen(lexicon.words[trial.target].pronunciation.sounds, lexicon, settings.network)
-  spec unopposed =
-    outcome_of(listen_alone(trial.target, lexicon, settings.network), settings.criterion)
+  spec judged = hear(trial.target, lexicon, settings)
 
   claim result.trial == trial and result.gaze == settings.gaze
   claim result.outcome == outcome_of(played, settings.criterion)
@@ -123,17 +136,12 @@ pub fn predict(
 
   claim every spoiler: Spoiler {
     result.spoilers.has(spoiler)
-      == (spoiler.is_faulty_picture(trial, played, lexicon, settings.onset_size, settings.tolerance)
-        or spoiler.changed_outcome(
-          trial, played, result.outcome, unopposed, settings.criterion, settings.tolerance,
-        ))
+      == (spoiler.is_faulty_picture(trial, judged, lexicon, settings.onset_size)
+        or spoiler.changed_outcome(trial, judged))
   }
 
   claim (result.obstacle is none) == every spoiler in result.spoilers {
-    not spoils_unpictured(
-      spoiler.word, trial.target, played, result.outcome, unopposed, settings.criterion,
-      settings.tolerance,
-    )
+    not spoils_unpictured(spoiler.word, trial.target, judged)
   }
 
   claim every picture: Picture {
@@ -161,17 +169,11 @@ pub fn predict(
 
   claim are_looks_for(result.looks, result.pictured.map(curve => curve.activations), settings.gaze)
 
-  heard = lexicon.words[trial.target].pronunciation.sounds
-  race = listen(heard, lexicon, settings.network)
-  outcome = outcome_of(race, settings.criterion)
-  alone = outcome_of(listen_alone(trial.target, lexicon, settings.network), settings.criterion)
-  spoilers = spoiling_pictures(trial, race, lexicon, settings.onset_size, settings.tolerance)
-    + spoilers_of_outcome(trial, race, outcome, alone, settings.criterion, settings.tolerance)
+  hearing = hear(trial.target, lexicon, settings)
+  Hearing { race, outcome, .. } = hearing
+  Verdict { spoilers, obstacle } = judge(trial, hearing, lexicon, settings.onset_size)
 
   // The spares are judged here, while the race is at hand, since it's too large to keep.
-  obstacle = first_obstacle(
-    spoilers, trial.target, race, outcome, alone, settings.criterion, settings.tolerance,
-  )
   stand_ins: List<Picture> = if spoilers.is_empty() or obstacle is not none {
     []
   } else {
@@ -180,9 +182,10 @@ pub fn predict(
 
   pictured = trial.pictured().map(word => Curve { word, activations: race.curve(word) })
   rivals = strongest_rivals(race, trial, lexicon, settings.rival_count)
+  sounds = lexicon.words[trial.target].pronunciation.sounds
   Prediction {
     trial,
-    word_steps: heard.size * settings.network.sound_steps,
+    word_steps: sounds.size * settings.network.sound_steps,
     outcome,
     spoilers,
     obstacle,

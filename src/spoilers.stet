@@ -14,7 +14,50 @@ pub type Reason =
 
 pub data Spoiler { word: WordId, reason: Reason }
 
-// A word counts as competing once its activation is above `tolerance`.
+// What came of playing a target, and the standards that it's judged by. Pictures have no effect on
+// any of it.
+pub data Hearing {
+  race: Race,
+  outcome: Outcome,
+  wins_alone: Bool,  // whether the target would be recognized if it had no rivals at all
+  criterion: Criterion,
+  tolerance: Level,  // a word counts as competing once its activation is above this
+}
+
+pub data Verdict {
+  spoilers: List<Spoiler>,
+  obstacle: WordId?,  // the first of the spoilers that would spoil the trial even with no picture
+}
+
+pub fn judge(trial: Trial, hearing: Hearing, lexicon: Lexicon, onset_size: OnsetSize) -> Verdict {
+  claim every spoiler: Spoiler {
+    result.spoilers.has(spoiler)
+      == (spoiler.is_faulty_picture(trial, hearing, lexicon, onset_size)
+        or spoiler.changed_outcome(trial, hearing))
+  }
+
+  claim result.obstacle
+    == result.spoilers.first_where(
+      spoiler => spoils_unpictured(spoiler.word, trial.target, hearing)
+    )?.word
+
+  // In a clean trial every picture is as planned, and no unrelated one is recognized.
+  claim if result.spoilers.is_empty() {
+    are_pictures_as_planned(trial, hearing, lexicon, onset_size)
+      and if hearing.outcome is :recognized(winner, _) {
+        every picture in trial.others {
+          picture.word != winner or picture.planned is not :unrelated
+        }
+      }
+  }
+
+  culprits = culprits_of(trial.target, hearing)
+  spoilers = spoiling_pictures(trial, hearing, lexicon, onset_size)
+    + spoilers_of_outcome(trial, hearing, culprits)
+  obstacle = spoilers.first_where(spoiler => culprits.has(spoiler.word))?.word
+  Verdict { spoilers, obstacle }
+}
+
 fn picture_fault(planned: Relation, actual: Relation, curve: [Level], tolerance: Level) -> Reason? {
   if actual != planned { return :wrong_relation }
   if planned is :unrelated and curve.any(activation => activation > tolerance) {
@@ -28,11 +71,11 @@ fn picture_fault(planned: Relation, actual: Relation, curve: [Level], tolerance:
 pub spec fn Spoiler.is_faulty_picture(
   self,
   trial: Trial,
-  race: Race,
+  hearing: Hearing,
   lexicon: Lexicon,
   onset_size: OnsetSize,
-  tolerance: Level,
 ) -> Bool {
+  Hearing { race, tolerance, .. } = hearing
   any picture in trial.others {
     picture.word == @word and match @reason {
       :wrong_relation => not lexicon.relates(trial.target, @word, picture.planned, onset_size)
@@ -44,27 +87,36 @@ pub spec fn Spoiler.is_faulty_picture(
   }
 }
 
-pub fn spoiling_pictures(
+// Each picture is related to the target as planned, and the distractors stay quiet.
+pub spec fn are_pictures_as_planned(
   trial: Trial,
-  race: Race,
+  hearing: Hearing,
   lexicon: Lexicon,
   onset_size: OnsetSize,
-  tolerance: Level,
-) -> List<Spoiler> {
-  claim every spoiler: Spoiler {
-    result.has(spoiler) == spoiler.is_faulty_picture(trial, race, lexicon, onset_size, tolerance)
-  }
-
-  claim result.all_distinct(spoiler => spoiler.word)
-
-  // A trial is passed exactly when its pictures are all as planned, and its distractors stay quiet.
-  claim result.is_empty() == every picture in trial.others {
+) -> Bool {
+  Hearing { race, tolerance, .. } = hearing
+  every picture in trial.others {
     lexicon.relates(trial.target, picture.word, picture.planned, onset_size)
       and if picture.planned is :unrelated {
         every step in 0..race.frames.size { race.activation(picture.word, step) <= tolerance.units }
       }
   }
+}
 
+fn spoiling_pictures(
+  trial: Trial,
+  hearing: Hearing,
+  lexicon: Lexicon,
+  onset_size: OnsetSize,
+) -> List<Spoiler> {
+  claim every spoiler: Spoiler {
+    result.has(spoiler) == spoiler.is_faulty_picture(trial, hearing, lexicon, onset_size)
+  }
+
+  claim result.all_distinct(spoiler => spoiler.word)
+  claim result.is_empty() == are_pictures_as_planned(trial, hearing, lexicon, onset_size)
+
+  Hearing { race, tolerance, .. } = hearing
   var spoilers = List<Spoiler>()
   for picture in trial.others {
     actual = lexicon.relation(trial.target, picture.word, onset_size)
@@ -77,13 +129,8 @@ pub fn spoiling_pictures(
 }
 
 // The word denies the target its lead during its last chance to hold it.
-pub spec fn blocks(
-  word: WordId,
-  target: WordId,
-  race: Race,
-  criterion: Criterion,
-  tolerance: Level,
-) -> Bool {
+pub spec fn blocks(word: WordId, target: WordId, hearing: Hearing) -> Bool {
+  Hearing { race, criterion, tolerance, .. } = hearing
   end = race.frames.size
   word != target and any step in max(end - 1 - criterion.hold_steps, 0)..end {
     race.activation(word, step) > tolerance.units
@@ -91,13 +138,12 @@ pub spec fn blocks(
   }
 }
 
-fn blockers(target: WordId, race: Race, criterion: Criterion, tolerance: Level) -> List<WordId> {
-  claim every word: WordId {
-    result.has(word) == blocks(word, target, race, criterion, tolerance)
-  }
+fn blockers(target: WordId, hearing: Hearing) -> List<WordId> {
+  claim every word: WordId { result.has(word) == blocks(word, target, hearing) }
 
   claim result.all_distinct(word => word)
 
+  Hearing { race, criterion, tolerance, .. } = hearing
   curve = race.curve(target)
   ending = curve.last_items(criterion.hold_steps + 1)
   frames = race.frames.last_items(criterion.hold_steps + 1)
@@ -105,9 +151,7 @@ fn blockers(target: WordId, race: Race, criterion: Criterion, tolerance: Level) 
   var words = List<WordId>()
   for column, word in race.contenders {
     invariant every other: WordId {
-      words.has(other)
-        == (race.contenders[..column].has(other)
-          and blocks(other, target, race, criterion, tolerance))
+      words.has(other) == (race.contenders[..column].has(other) and blocks(other, target, hearing))
     }
 
     if word == target { continue }
@@ -122,42 +166,53 @@ fn blockers(target: WordId, race: Race, criterion: Criterion, tolerance: Level) 
   words
 }
 
+// The word is blamed for the outcome of any trial with this target in which it has no picture.
+pub spec fn spoils_unpictured(word: WordId, target: WordId, hearing: Hearing) -> Bool {
+  match hearing.outcome {
+    :recognized(winner, _) => word == winner and word != target
+    :undecided => hearing.wins_alone and blocks(word, target, hearing)
+  }
+}
+
+spec fn are_culprits(words: [WordId], target: WordId, hearing: Hearing) -> Bool {
+  words.all_distinct(word => word)
+    and every word: WordId { words.has(word) == spoils_unpictured(word, target, hearing) }
+}
+
+// Returns the words that keep the target from being recognized. Replacing pictures can't get rid of
+// such a word.
+fn culprits_of(target: WordId, hearing: Hearing) -> List<WordId> {
+  claim are_culprits(result, target, hearing)
+
+  match hearing.outcome {
+    :recognized(word, _) if word == target => []
+    :recognized(word, _) => [word]
+    :undecided if hearing.wins_alone => blockers(target, hearing)
+    :undecided => []
+  }
+}
+
 // The spoiler's word changed the outcome, in the way that its reason says.
-pub spec fn Spoiler.changed_outcome(
-  self,
-  trial: Trial,
-  race: Race,
-  outcome: Outcome,
-  alone: Outcome,
-  criterion: Criterion,
-  tolerance: Level,
-) -> Bool {
+pub spec fn Spoiler.changed_outcome(self, trial: Trial, hearing: Hearing) -> Bool {
   match @reason {
-    :recognized_instead => outcome is :recognized(winner, _)
+    :recognized_instead => hearing.outcome is :recognized(winner, _)
       and winner == @word
       and @word != trial.target
       and every picture in trial.others { picture.word != @word or picture.planned is :unrelated }
-    :blocks_recognition => outcome is :undecided
-      and alone is not :undecided
+    :blocks_recognition => hearing.outcome is :undecided
+      and hearing.wins_alone
       and not trial.shows(@word)
-      and blocks(@word, trial.target, race, criterion, tolerance)
+      and blocks(@word, trial.target, hearing)
     :wrong_relation | :active_distractor => false
   }
 }
 
 // Nearly every word has competitors with no picture, so one only counts if it changes the outcome.
-// `alone` is the outcome that the target would have with no rivals at all.
-pub fn spoilers_of_outcome(
-  trial: Trial,
-  race: Race,
-  outcome: Outcome,
-  alone: Outcome,
-  criterion: Criterion,
-  tolerance: Level,
-) -> List<Spoiler> {
+fn spoilers_of_outcome(trial: Trial, hearing: Hearing, culprits: [WordId]) -> List<Spoiler> {
+  proved require are_culprits(culprits, trial.target, hearing)
+
   claim every spoiler: Spoiler {
-    result.has(spoiler)
-      == spoiler.changed_outcome(trial, race, outcome, alone, criterion, tolerance)
+    result.has(spoiler) == spoiler.changed_outcome(trial, hearing)
   }
 
   claim result.all_distinct(spoiler => spoiler.word)
@@ -165,54 +220,13 @@ pub fn spoilers_of_outcome(
   // Neither the target nor a planned competitor is blamed for doing what it's there for.
   claim every spoiler in result { not trial.intends(spoiler.word) }
 
-  match outcome {
-    :recognized(word, _) if trial.intends(word) => []
-    :recognized(word, _) => [Spoiler { word, reason: :recognized_instead }]
-    :undecided if alone is :undecided => []
-    :undecided => blockers(trial.target, race, criterion, tolerance)
+  if hearing.outcome is :undecided {
+    culprits
       .filter(word => not trial.pictured().has(word))
       .map(word => { Spoiler { word, reason: :blocks_recognition } })
+  } else {
+    culprits
+      .filter(word => not trial.intends(word))
+      .map(word => { Spoiler { word, reason: :recognized_instead } })
   }
-}
-
-// The word is blamed for the outcome of any trial with this target in which it has no picture.
-pub spec fn spoils_unpictured(
-  word: WordId,
-  target: WordId,
-  race: Race,
-  outcome: Outcome,
-  alone: Outcome,
-  criterion: Criterion,
-  tolerance: Level,
-) -> Bool {
-  match outcome {
-    :recognized(winner, _) => word == winner and word != target
-    :undecided => alone is not :undecided and blocks(word, target, race, criterion, tolerance)
-  }
-}
-
-// Returns the first of a trial's spoilers that spoils it even with no picture. Pictures have no
-// effect on the race, so replacing them can't get rid of such a word.
-pub fn first_obstacle(
-  spoilers: [Spoiler],
-  target: WordId,
-  race: Race,
-  outcome: Outcome,
-  alone: Outcome,
-  criterion: Criterion,
-  tolerance: Level,
-) -> WordId? {
-  claim result
-    == spoilers.first_where(spoiler => {
-      spoils_unpictured(spoiler.word, target, race, outcome, alone, criterion, tolerance)
-    })?.word
-
-  obstacles: List<WordId> = match outcome {
-    :recognized(word, _) if word == target => []
-    :recognized(word, _) => [word]
-    :undecided if alone is :undecided => []
-    :undecided => blockers(target, race, criterion, tolerance)
-  }
-
-  spoilers.first_where(spoiler => obstacles.has(spoiler.word))?.word
 }

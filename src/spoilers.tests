@@ -18,16 +18,32 @@ fn trial_with(roles: [Relation]) -> Trial {
 const sound_plan: List<Relation> = [:onset, :rhyme, :unrelated]
 
 // Each frame is written as one digit for each of `words`, in tenths.
-fn race_of(frames: Str) -> Race { Race([0, 1, 2, 3, 4], frames_of(frames)) }
+fn hearing_of(frames: Str, outcome: Outcome = :undecided, wins_alone: Bool = true) -> Hearing {
+  Hearing {
+    race: Race([0, 1, 2, 3, 4], frames_of(frames)),
+    outcome,
+    wins_alone,
+    criterion: Criterion { lead: 0.2, hold_steps: 1 },
+    tolerance: 0.1,
+  }
+}
 
 fn picture_spoilers(roles: [Relation], frames: Str) -> List<Spoiler> {
-  spoiling_pictures(trial_with(roles), race_of(frames), lexicon_of(words), 2, 0.1)
+  spoiling_pictures(trial_with(roles), hearing_of(frames), lexicon_of(words), 2)
+}
+
+fn blamed_for(hearing: Hearing) -> List<Spoiler> {
+  spoilers_of_outcome(trial_with(sound_plan), hearing, culprits_of(0, hearing))
 }
 
 fn outcome_spoilers(outcome: Outcome, frames: Str) -> List<Spoiler> {
-  alone = Outcome.recognized(0, 1)
-  criterion = Criterion { lead: 0.2, hold_steps: 1 }
-  spoilers_of_outcome(trial_with(sound_plan), race_of(frames), outcome, alone, criterion, 0.1)
+  blamed_for(hearing_of(frames, outcome))
+}
+
+// Rat and vis are pictured in the wrong roles, and kam in its own.
+fn obstacle_in(outcome: Outcome, frames: Str, wins_alone: Bool = true) -> WordId? {
+  hearing = hearing_of(frames, outcome, wins_alone)
+  judge(trial_with([:onset, :onset, :rhyme]), hearing, lexicon_of(words), 2).obstacle
 }
 
 test "planned competitors may be as active as they like" {
@@ -64,25 +80,19 @@ test "an unpictured word is blamed for an undecided trial if it was too close at
 }
 
 test "each close word is found, even if the hold outlasts the trial and the target was never excited" {
-  race = Race([6, 1, 5, 4], frames_of("3000 0909"))
-  criterion = Criterion { lead: 0.2, hold_steps: 50 }
-  spoilers =
-    spoilers_of_outcome(trial_with(sound_plan), race, :undecided, :recognized(0, 1), criterion, 0.1)
-  expect spoilers.map(spoiler => spoiler.word) == [6, 4]
+  hearing = Hearing {
+    race: Race([6, 1, 5, 4], frames_of("3000 0909")),
+    outcome: :undecided,
+    wins_alone: true,
+    criterion: Criterion { lead: 0.2, hold_steps: 50 },
+    tolerance: 0.1,
+  }
+
+  expect blamed_for(hearing).map(spoiler => spoiler.word) == [6, 4]
 }
 
 test "it isn't blamed if it was far enough behind, had faded or was too faint to compete" {
   expect outcome_spoilers(:undecided, each("55003 55003", "55005 55000 55000", "10001")).is_empty()
-}
-
-// Rat and vis are pictured in the wrong roles, and kam in its own.
-fn obstacle_in(outcome: Outcome, frames: Str, alone: Outcome = :recognized(0, 1)) -> WordId? {
-  roles: List<Relation> = [:onset, :onset, :rhyme]
-  race = race_of(frames)
-  criterion = Criterion { lead: 0.2, hold_steps: 1 }
-  spoilers = picture_spoilers(roles, frames)
-    + spoilers_of_outcome(trial_with(roles), race, outcome, alone, criterion, 0.1)
-  first_obstacle(spoilers, 0, race, outcome, alone, criterion, 0.1)
 }
 
 test "a winner is an obstacle if it has no picture, or would lose it" {
@@ -99,5 +109,5 @@ test "the first spoiler that's too close to the target is the obstacle" {
 
 test "there's no obstacle if only a picture that stays is too close, or the target fails alone" {
   expect obstacle_in(:undecided, "55333") is none
-  expect obstacle_in(:undecided, "55555", alone: :undecided) is none
+  expect obstacle_in(:undecided, "55555", wins_alone: false) is none
 }
