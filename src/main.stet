@@ -2,7 +2,6 @@
 import cli
 import io
 import parallel
-import printf
 import system
 import ./fit { Level, MismatchWeight }
 import ./lexicon { Lexicon, WordId, read_frequencies }
@@ -16,7 +15,7 @@ import ./report
 import ./sheet { Refusal, Sheet }
 import ./sounds { Inventory }
 import ./spares { read_spares }
-import ./summary
+import ./summary { Summary, summarize }
 import ./tables
 import ./trials { read_trials, trial_columns }
 import ./window { Window }
@@ -102,7 +101,7 @@ data Results {
   plan: Sheet,  // the table of trials, as it's written
   predictions: List<Prediction>,
   mendings: List<Mending>?,  // none if no spares were given
-  window: Window?,
+  summary: Summary,
 }
 
 fn Results.contents(self, output: Output, predictions: [Prediction]) -> Text {
@@ -112,7 +111,7 @@ fn Results.contents(self, output: Output, predictions: [Prediction]) -> Text {
     :recognition => tables.recognition(predictions, @lexicon)
     :looks => tables.looks(predictions, @lexicon)
     :spoilers => tables.spoilers(predictions, @lexicon)
-    :report => report.page(predictions, @mendings, @window, @lexicon)
+    :report => report.page(predictions, @summary, @lexicon)
     :mended => {
       mendings = @mendings else panic("only a run with spares has this result")
       tables.mended(@plan, predictions, mendings, @lexicon)
@@ -226,24 +225,8 @@ fn save_results(options: Options, results: Results) {
   }
 }
 
-fn print_summary(results: Results) {
-  Results { lexicon, predictions, mendings, window, .. } = results
-  var text = ""
-  for at, prediction in predictions {
-    var details = List<Text>()
-    if window is some(times) { details.push(summary.looks_in(times, prediction, lexicon)) }
-    details += summary.warnings(prediction, lexicon)
-    if mendings is some(all) {
-      details += summary.advice(all[at], prediction.trial, lexicon)
-    }
-
-    lines = [summary.headline(prediction, lexicon)] + details.map(detail => "  {detail}")
-    for line in lines { text.add("{printf.replace_control_chars(line)}\n") }
-  }
-
-  if mendings is some(all) { text.add("{summary.tally(all)}\n") }
-
-  io.write_stdout(text) catch e {
+fn print_summary(summary: Summary) {
+  io.write_stdout(summary.for_terminal()) catch e {
     if e.reason is :closed { return }  // The reader has seen enough, as with `| head`.
     fail write_failure("the results were saved, but the summary was lost", e)
   }
@@ -274,9 +257,10 @@ fn run(options: Options) {
   settings = options.settings()
   predictions = parallel.map(trials, trial => predict(trial, lexicon, settings, spares))
   mendings = options.spares.map(_ => mend(predictions, lexicon))
-  results = Results { lexicon, plan, predictions, mendings, window: options.window }
+  summary = summarize(predictions, mendings, options.window, lexicon)
+  results = Results { lexicon, plan, predictions, mendings, summary }
   save_results(options, results)
-  print_summary(results)
+  print_summary(results.summary)
 }
 
 fn main() -> u8 {

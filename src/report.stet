@@ -1,11 +1,9 @@
 // A page that charts each trial's activations and looks, to see at a glance what the tables hold.
 import markup
 import ./lexicon { Lexicon }
-import ./mending { Mending }
 import ./network { step_ms }
 import ./prediction { Prediction }
-import ./summary
-import ./window { Window }
+import ./summary { Summary, TrialLines }
 
 const style: Html = embed "report_style.html"
 
@@ -74,7 +72,7 @@ fn chart(title: Str, series: [Series], marks: [Mark], last_step: Int) -> Html {
   "<svg viewBox='0 0 480 290' role='img' aria-label='{title}'><text x='{left}' y='16' class='title'>{title}</text>{parts}</svg>"
 }
 
-fn section(prediction: Prediction, advice: [Text], window: Window?, lexicon: Lexicon) -> Html {
+fn section(prediction: Prediction, lines: TrialLines, lexicon: Lexicon) -> Html {
   var activations = List<Series>(), looks = List<Series>()
   for at, role in prediction.trial.roles() {
     curve = prediction.pictured[at]
@@ -103,19 +101,19 @@ fn section(prediction: Prediction, advice: [Text], window: Window?, lexicon: Lex
     )
   }
 
-  if window is some(times) {
-    details.push("<p>{summary.looks_in(times, prediction, lexicon)}</p>")
+  for detail in lines.details {
+    details.push(
+      if detail.is_warning {
+        "<p class='spoiled'>{detail.text}</p>"
+      } else {
+        "<p>{detail.text}</p>"
+      }
+    )
   }
-
-  for warning in summary.warnings(prediction, lexicon) {
-    details.push("<p class='spoiled'>{warning}</p>")
-  }
-
-  for line in advice { details.push("<p>{line}</p>") }
 
   last_step = prediction.looks.size - 1
   """
-    <section><h2>{summary.headline(prediction, lexicon)}</h2>{details}<ul>{legend}</ul>
+    <section><h2>{lines.headline}</h2>{details}<ul>{legend}</ul>
     {chart("Activation", activations, marks, last_step)}
     {chart("Share of looks", looks, marks, last_step)}
     </section>
@@ -123,20 +121,13 @@ fn section(prediction: Prediction, advice: [Text], window: Window?, lexicon: Lex
     """
 }
 
-// `mendings` is none if no spares were given.
-pub fn page(
-  predictions: [Prediction],
-  mendings: List<Mending>?,
-  window: Window?,
-  lexicon: Lexicon,
-) -> Text {
+pub fn page(predictions: [Prediction], summary: Summary, lexicon: Lexicon) -> Text {
   var sections = List<Html>()
   for at, prediction in predictions {
-    advice = mendings.map(all => summary.advice(all[at], prediction.trial, lexicon)) else []
-    sections.push(section(prediction, advice, window, lexicon))
+    sections.push(section(prediction, summary.trials[at], lexicon))
   }
 
-  if mendings is some(all) { sections.push("<p>{summary.tally(all)}</p>") }
+  if summary.tally is some(line) { sections.push("<p>{line}</p>") }
   html: Html = """
     <!doctype html><html lang='en'><meta charset='utf-8'><title>Words competing while heard</title>
     {style}<h1>Words competing while heard</h1>

@@ -1,4 +1,5 @@
 // A few plain lines about each trial, for the terminal and the report.
+import printf
 import ./lexicon { Lexicon }
 import ./mending { Mending }
 import ./network { step_ms }
@@ -6,6 +7,50 @@ import ./prediction { Prediction }
 import ./spoilers { Spoiler }
 import ./trials { Trial }
 import ./window { Window, mean_looks }
+
+// A line below a trial's headline. A warning names a word that spoils the trial.
+pub data Detail { text: Text, is_warning: Bool = false }
+
+pub data TrialLines { headline: Text, details: List<Detail> }
+
+// `tally` says how many trials were mended, if spares were given.
+pub data Summary { trials: List<TrialLines>, tally: Text? }
+
+// `mendings` is none if no spares were given.
+pub fn summarize(
+  predictions: [Prediction],
+  mendings: List<Mending>?,
+  window: Window?,
+  lexicon: Lexicon,
+) -> Summary {
+  var trials = List<TrialLines>()
+  for at, prediction in predictions {
+    var details = List<Detail>()
+    if window is some(times) {
+      details.push(Detail { text: looks_in(times, prediction, lexicon) })
+    }
+
+    details += warnings(prediction, lexicon).map(text => Detail { text, is_warning: true })
+    if mendings is some(all) {
+      details += advice(all[at], prediction.trial, lexicon).map(text => Detail { text })
+    }
+
+    trials.push(TrialLines { headline: headline(prediction, lexicon), details })
+  }
+
+  Summary { trials, tally: mendings.map(all => tally(all)) }
+}
+
+pub fn Summary.for_terminal(self) -> Text {
+  var text = ""
+  for trial in @trials {
+    text.add("{printf.replace_control_chars(trial.headline)}\n")
+    for detail in trial.details { text.add("  {printf.replace_control_chars(detail.text)}\n") }
+  }
+
+  if @tally is some(line) { text.add("{line}\n") }
+  text
+}
 
 fn explain(spoiler: Spoiler, prediction: Prediction) -> Text {
   match spoiler.reason {
@@ -20,7 +65,7 @@ fn explain(spoiler: Spoiler, prediction: Prediction) -> Text {
   }
 }
 
-pub fn headline(prediction: Prediction, lexicon: Lexicon) -> Text {
+fn headline(prediction: Prediction, lexicon: Lexicon) -> Text {
   trial = prediction.trial
   outcome: Text = match prediction.outcome {
     :recognized(word, step) if word == trial.target => "recognized at {step * step_ms} ms"
@@ -31,7 +76,7 @@ pub fn headline(prediction: Prediction, lexicon: Lexicon) -> Text {
   "Trial {trial.name}, {lexicon.spelling(trial.target)}: {outcome}"
 }
 
-pub fn looks_in(window: Window, prediction: Prediction, lexicon: Lexicon) -> Text {
+fn looks_in(window: Window, prediction: Prediction, lexicon: Lexicon) -> Text {
   Prediction { looks, pictured, gaze, .. } = prediction
   percents = mean_looks(looks, pictured.map(curve => curve.activations), gaze, window)
     else return "looks {window} ms: the trial ends at {(looks.size - 1) * step_ms} ms"
@@ -40,14 +85,14 @@ pub fn looks_in(window: Window, prediction: Prediction, lexicon: Lexicon) -> Tex
   "looks {window} ms: {figures.join(", ")}"
 }
 
-pub fn warnings(prediction: Prediction, lexicon: Lexicon) -> List<Text> {
+fn warnings(prediction: Prediction, lexicon: Lexicon) -> List<Text> {
   prediction.spoilers.map(
     spoiler => "spoiled by {lexicon.spelling(spoiler.word)}: {explain(spoiler, prediction)}"
   )
 }
 
 // Returns a line for each replacement, or one that says why the trial wasn't mended.
-pub fn advice(mending: Mending, planned: Trial, lexicon: Lexicon) -> List<Text> {
+fn advice(mending: Mending, planned: Trial, lexicon: Lexicon) -> List<Text> {
   match mending {
     :not_needed => []
     :obstructed(word) => ["not mended: {lexicon.spelling(word)} spoils it even with no picture"]
@@ -65,7 +110,7 @@ pub fn advice(mending: Mending, planned: Trial, lexicon: Lexicon) -> List<Text> 
   }
 }
 
-pub fn tally(mendings: [Mending]) -> Text {
+fn tally(mendings: [Mending]) -> Text {
   mended = mendings.count(mending => mending is :mended(_))
   spoiled = mendings.count(mending => mending is not :not_needed)
   "Mended {mended} of {spoiled} spoiled trials"
