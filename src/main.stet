@@ -6,12 +6,12 @@ import system
 import ./fit { Level, MismatchWeight }
 import ./lexicon { Lexicon, WordId, read_frequencies }
 import ./looks { Focus, Gaze }
-import ./mending { Mending, mend }
+import ./mending { mend }
 import ./network { Ms, Parameters, step_ms }
 import ./prediction { Prediction, Settings, predict }
 import ./pronunciation { OnsetSize }
 import ./recognition { Criterion, Lead }
-import ./report
+import ./results { Output, Results, mended_name }
 import ./sheet { Refusal, Sheet }
 import ./sounds { Inventory }
 import ./spares { read_spares }
@@ -80,48 +80,6 @@ fn write_failure(consequence: Str, cause: io.Error) -> Failure {
   Failure { exit_code: output_lost, message: "{consequence}: {cause.unquoted()}" }
 }
 
-table Output  | file_name: Str {
-  competitors | "competitors.csv"
-  activations | "activations.csv"
-  recognition | "recognition.csv"
-  looks       | "looks.csv"
-  spoilers    | "spoilers.csv"
-  report      | "report.html"
-  mended      | "mended.csv"
-}
-
-fn Output.path(self, folder: Path) -> Path { "{folder}/{@file_name}" }
-
-fn Options.outputs(self) -> List<Output> {
-  Output.all.filter(output => output is not :mended or @spares is not none)
-}
-
-data Results {
-  lexicon: Lexicon,
-  plan: Sheet,  // the table of trials, as it's written
-  predictions: List<Prediction>,
-  mendings: List<Mending>?,  // none if no spares were given
-  summary: Summary,
-}
-
-fn Results.contents(self, output: Output, predictions: [Prediction]) -> Text {
-  match output {
-    :competitors => tables.competitors(predictions, @lexicon)
-    :activations => tables.activations(predictions, @lexicon)
-    :recognition => tables.recognition(predictions, @lexicon)
-    :looks => tables.looks(predictions, @lexicon)
-    :spoilers => tables.spoilers(predictions, @lexicon)
-    :report => report.page(predictions, @summary, @lexicon)
-    :mended => {
-      mendings = @mendings else panic("only a run with spares has this result")
-      tables.mended(@plan, predictions, mendings, @lexicon)
-    }
-  }
-}
-
-// A result's first line doesn't depend on the trials, so it's taken from one that has none.
-fn Results.first_line(self, output: Output) -> Text { @contents(output, []).cut('\n').0 }
-
 fn load<T: Owned>(path: Path, name: Str, parse: fn(Str) -> T fails Refusal) -> T {
   text = io.read_text(path) catch e {
     fail Failure { exit_code: cannot_start, message: e.unquoted() }
@@ -133,14 +91,16 @@ fn load<T: Owned>(path: Path, name: Str, parse: fn(Str) -> T fails Refusal) -> T
   }
 }
 
-fn refuse_to_overwrite(input: Path, outputs: [Output], folder: Path) {
+fn path_in(folder: Path, name: Str) -> Path { "{folder}/{name}" }
+
+fn refuse_to_overwrite(input: Path, names: [Text], folder: Path) {
   claim if succeeds {
-    every output in outputs { io.is_same_file(input, output.path(folder)) returned false }
+    every name in names { io.is_same_file(input, path_in(folder, name)) returned false }
   }
 
-  for output in outputs {
-    if io.is_same_file(input, output.path(folder)) {
-      message = "the result {output.file_name} would overwrite an input, so choose another --out"
+  for name in names {
+    if io.is_same_file(input, path_in(folder, name)) {
+      message = "the result {name} would overwrite an input, so choose another --out"
       fail Failure { exit_code: cannot_start, message }
     }
   }
@@ -158,18 +118,16 @@ fn may_replace(path: Path, first_line: Str) -> Bool {
 }
 
 // mended.csv has the researcher's own headings, so it can't be told from a file of theirs.
-fn refuse_to_replace_other_files(results: Results, outputs: [Output], folder: Path) {
+fn refuse_to_replace_other_files(folder: Path) {
   claim if succeeds {
-    every output in outputs {
-      output is :mended
-        or may_replace(output.path(folder), results.first_line(output)) returned true
+    every output: Output {
+      may_replace(path_in(folder, output.file_name), output.first_line) returned true
     }
   }
 
-  for output in outputs {
-    if output is :mended { continue }
-    path = output.path(folder)
-    is_replaceable = may_replace(path, results.first_line(output)) catch e {
+  for output in Output.all {
+    path = path_in(folder, output.file_name)
+    is_replaceable = may_replace(path, output.first_line) catch e {
       fail Failure { exit_code: cannot_start, message: e.unquoted() }
     }
 
@@ -192,36 +150,40 @@ fn save_results(options: Options, results: Results) {
 
   // Apart from mended.csv, it's also only saved where `may_replace` allowed that result.
   claim before io.save(path, _, _) {
-    any output: Output {
-      path == output.path(options.out.path())
-        and (output is :mended or may_replace(path, results.first_line(output)) returned true)
+    path == path_in(options.out.path(), mended_name) or any output: Output {
+      path == path_in(options.out.path(), output.file_name)
+        and may_replace(path, output.first_line) returned true
     }
   }
 
   claim never uses files except [files.read, io.make_folders, io.lock, io.save]
 
   folder = options.out.path()
-  outputs = options.outputs()
+  names = results.file_names()
   _lock = {
     io.make_folders(folder)
 
     // Two runs that share a folder take turns, so that it doesn't end up with some files from each.
     lock = io.lock("{folder}/")
-    refuse_to_overwrite(options.features.path(), outputs, folder)
-    refuse_to_overwrite(options.pronunciations.path(), outputs, folder)
-    refuse_to_overwrite(options.frequencies.path(), outputs, folder)
-    refuse_to_overwrite(options.trials.path(), outputs, folder)
-    if options.spares is some(file) { refuse_to_overwrite(file.path(), outputs, folder) }
-    refuse_to_replace_other_files(results, outputs, folder)
+    refuse_to_overwrite(options.features.path(), names, folder)
+    refuse_to_overwrite(options.pronunciations.path(), names, folder)
+    refuse_to_overwrite(options.frequencies.path(), names, folder)
+    refuse_to_overwrite(options.trials.path(), names, folder)
+    if options.spares is some(file) { refuse_to_overwrite(file.path(), names, folder) }
+    refuse_to_replace_other_files(folder)
     lock
   } catch io.Error(e) {
     fail write_failure("no results were written", e)
   }
 
-  for output in outputs {
-    io.save(output.path(folder), results.contents(output, results.predictions)) catch e {
-      fail write_failure("the results may be incomplete", e)
+  {
+    for output in Output.all {
+      io.save(path_in(folder, output.file_name), results.contents(output))
     }
+
+    if results.mended is some(contents) { io.save(path_in(folder, mended_name), contents) }
+  } catch e {
+    fail write_failure("the results may be incomplete", e)
   }
 }
 
@@ -258,7 +220,8 @@ fn run(options: Options) {
   predictions = parallel.map(trials, trial => predict(trial, lexicon, settings, spares))
   mendings = options.spares.map(_ => mend(predictions, lexicon))
   summary = summarize(predictions, mendings, options.window, lexicon)
-  results = Results { lexicon, plan, predictions, mendings, summary }
+  mended = mendings.map(all => tables.mended(plan, predictions, all, lexicon))
+  results = Results { lexicon, predictions, summary, mended }
   save_results(options, results)
   print_summary(results.summary)
 }

@@ -167,7 +167,7 @@ pub fn overwrites_input(name: Str) -> CommandResult {
 }
 
 test "these tests know of every result" {
-  expect Output.all.map(output => Text(output.file_name)) == results_with_spares
+  expect Output.all.map(output => Text(output.file_name)) == usual_results
 }
 
 fn settings_for(options: Str) -> Settings {

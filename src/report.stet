@@ -5,6 +5,10 @@ import ./network { step_ms }
 import ./prediction { Prediction }
 import ./summary { Summary, TrialLines }
 
+const opening: Html =
+  "<!doctype html><html lang='en'><meta charset='utf-8'><title>Words competing while heard</title>"
+
+pub const first_line = opening.text()
 const style: Html = embed "report_style.html"
 
 // The pictures' colors are Okabe and Ito's, which color-blind readers can tell apart.
@@ -129,7 +133,7 @@ pub fn page(predictions: [Prediction], summary: Summary, lexicon: Lexicon) -> Te
 
   if summary.tally is some(line) { sections.push("<p>{line}</p>") }
   html: Html = """
-    <!doctype html><html lang='en'><meta charset='utf-8'><title>Words competing while heard</title>
+    {opening}
     {style}<h1>Words competing while heard</h1>
     <p>A dotted line marks the end of the spoken word, and a dashed line marks recognition.</p>
     {sections}</html>

@@ -6,9 +6,15 @@ import ./network { step_ms }
 import ./prediction { Prediction }
 import ./sheet { Sheet }
 
-fn table_with(columns: [Text]) -> csv.Writer {
+pub const competitors_header = "trial,word,relation,pictured"
+pub const activations_header = "trial,word,role,time_ms,activation"
+pub const recognition_header = "trial,target,word_end_ms,outcome,recognized,time_ms,spoiled"
+pub const looks_header = "trial,word,role,time_ms,share"
+pub const spoilers_header = "trial,word,role,relation,reason"
+
+fn table_with(header: Str) -> csv.Writer {
   var writer = csv.Writer.for_programs(',', line_ending: :lf)
-  writer.write_row(columns)
+  writer.write_row(header.split(',').map(name => Text(name)))
   writer
 }
 
@@ -17,7 +23,7 @@ fn yes_or_no(is_so: Bool) -> Text {
 }
 
 pub fn competitors(predictions: [Prediction], lexicon: Lexicon) -> Text {
-  var out = table_with(["trial", "word", "relation", "pictured"])
+  var out = table_with(competitors_header)
   for prediction in predictions {
     pictured = prediction.trial.pictured()
     for competitor in prediction.competitors {
@@ -34,7 +40,7 @@ pub fn competitors(predictions: [Prediction], lexicon: Lexicon) -> Text {
 }
 
 pub fn activations(predictions: [Prediction], lexicon: Lexicon) -> Text {
-  var out = table_with(["trial", "word", "role", "time_ms", "activation"])
+  var out = table_with(activations_header)
   for prediction in predictions {
     roles = prediction.trial.roles() + prediction.rivals.map(_ => Text("unpictured"))
     for at, curve in prediction.pictured + prediction.rivals {
@@ -49,8 +55,7 @@ pub fn activations(predictions: [Prediction], lexicon: Lexicon) -> Text {
 }
 
 pub fn recognition(predictions: [Prediction], lexicon: Lexicon) -> Text {
-  var out =
-    table_with(["trial", "target", "word_end_ms", "outcome", "recognized", "time_ms", "spoiled"])
+  var out = table_with(recognition_header)
   for prediction in predictions {
     trial = prediction.trial
     outcome: List<Text> = match prediction.outcome {
@@ -74,7 +79,7 @@ pub fn recognition(predictions: [Prediction], lexicon: Lexicon) -> Text {
 }
 
 pub fn looks(predictions: [Prediction], lexicon: Lexicon) -> Text {
-  var out = table_with(["trial", "word", "role", "time_ms", "share"])
+  var out = table_with(looks_header)
   for prediction in predictions {
     for at, role in prediction.trial.roles() {
       word = lexicon.spelling(prediction.pictured[at].word)
@@ -88,7 +93,7 @@ pub fn looks(predictions: [Prediction], lexicon: Lexicon) -> Text {
 }
 
 pub fn spoilers(predictions: [Prediction], lexicon: Lexicon) -> Text {
-  var out = table_with(["trial", "word", "role", "relation", "reason"])
+  var out = table_with(spoilers_header)
   for prediction in predictions {
     for spoiler in prediction.spoilers {
       out.write_row([
