@@ -1,15 +1,20 @@
 # heard: words competing while heard
 
-Listeners start guessing a word before it ends. `heard` plays the target of each planned
-four-picture trial to a network of words, a sound at a time. It predicts each word's activation, when
-one is recognized and where the listener looks, and it names the trials that an unintended competitor
-would spoil. Given spare pictures, it mends those trials where it can.
+Listeners start guessing a word before it ends, so words that sound alike compete for a while. `heard`
+is a command for a researcher who plans an experiment in which people hear a word, the *target*, while
+they look at four pictures. It plays each trial's target to a network of words, a sound at a time, and
+predicts when a word is recognized and where the listener looks. It also names the trials that an
+unintended competitor would spoil, and can mend those with spare pictures.
+
+## A first run
+The folder demo/ has 70 Dutch words and six trials. From this project's top folder, build the program
+and run it on them:
 
     stet build
     tmp/main --features demo/features.csv --pronunciations demo/pronunciations.csv \
       --frequencies demo/frequencies.csv --trials demo/trials.csv --out tmp/results
 
-prints
+The run prints a line for each trial, and below it any word that spoils that trial:
 
     Trial 1, kabel: recognized at 430 ms
     Trial 2, hamster: recognized at 450 ms
@@ -21,40 +26,41 @@ prints
     Trial 6, hart: undecided
       spoiled by hard: not pictured, but it keeps the target from being recognized
 
-Open tmp/results/report.html to see the curves. `--help` lists the settings and their defaults. The
-demo's frequencies are only illustrative, and the defaults weren't fitted to listeners' data.
+It also saves five tables and a report in tmp/results. Open tmp/results/report.html to see the curves.
+`tmp/main --help` lists the settings and their defaults. The demo's frequencies are only illustrative,
+and the defaults weren't fitted to listeners' data.
 
-## Input
-Each file is a UTF-8 table with a header row, separated by commas, semicolons, tabs or bars. If just
-one of those gives the header the columns below, it's the separator, and otherwise the rows settle it.
-A blank line or a row of empty cells is skipped, wherever it stands and however many cells it has. It
-still counts for the line numbers in messages, and has no say in the separator.
+## Your own tables
+A run needs four tables, each with a header row that names its columns. The easiest way to start is to
+copy those in demo/. Save them as UTF-8 text, with commas, semicolons, tabs or bars between the cells.
 
-**Don't use `"` as a ditto mark.** It opens a quoted cell, which would swallow the rows below it. So a
-quoted cell that runs over several lines is refused if it begins, spaces aside, with a line break,
-comma, semicolon, tab or bar. To keep a real note like that, begin it with something else. A quote
-with text after it, as in `" too`, isn't taken for a ditto mark, and its cell runs to the next quote.
-
-| Option | Columns |
+| Option | The columns that it needs |
 |-|-|
-| `--features` | `sound`, `vowel` (yes or no), and one or more features. Every other column is a feature, left empty where it doesn't apply. So leave out notes and row numbers. A column that has values but no name is refused. |
-| `--pronunciations` | `word`, and `sounds` with spaces between them. `ˈ` or `'` marks the stressed syllable, as in `k oː ˈn ɛi n`. |
-| `--frequencies` | `word` and `frequency`, such as a count per million. Between semicolons, write a decimal comma. |
-| `--trials` | `trial`, `target`, `picture2`, `role2`, `picture3`, `role3`, `picture4` and `role4`. |
-| `--spares` (optional) | `word`, for each word that you have a drawing for. It may have no rows. |
+| `--features` | `sound`, `vowel` (yes or no), and one or more features |
+| `--pronunciations` | `word`, and `sounds` with spaces between them |
+| `--frequencies` | `word` and `frequency`, such as a count per million |
+| `--trials` | `trial`, `target`, `picture2`, `role2`, `picture3`, `role3`, `picture4` and `role4` |
+| `--spares` (optional) | `word`, with a row for each word that you have a drawing for, if any |
 
+You may add columns of your own, except to the features. There, every other column is a feature, left
+empty where it doesn't apply, so leave out notes and row numbers. A column of features that has values
+but no name is refused. If the frequencies are separated by semicolons, write them with a decimal comma.
+
+A role is the relation to the target that you plan for a picture:
+
+- An `onset` picture has the same first two sounds (`--onset-sounds`), or as many as the shorter word has.
+- A `rhyme` has the same sounds from the stressed vowel to the end.
+- An `onset_and_rhyme` picture is both of those, and a `homophone` has the same sounds throughout.
+- An `unrelated` picture is none of those.
+
+In a pronunciation, `ˈ` or `'` marks the stressed syllable, as in `k oː ˈn ɛi n`.
 A word with two or more vowels needs a stress mark, whether or not it's pictured, and is refused
 without one. A vowel is one symbol that the feature table calls a vowel, so the diphthong `ɛi` is one.
 With `--assume-first-stress`, a word with no mark is stressed on its first vowel, and the marks that
 are written still count. Rhymes of words that are stressed later can then be missed: without its
 mark, *konijn* doesn't rhyme with *trein*.
 
-A role is the relation to the target that you plan for that picture:
-
-- `onset`: the same first two sounds (`--onset-sounds`), or as many as the shorter word has.
-- `rhyme`: the same sounds from the stressed vowel to the end.
-- `onset_and_rhyme`: both of those. `homophone`: the same sounds throughout.
-- `unrelated`: none of those.
+If a table is refused and you can't see why, read "Separators, empty rows and quotes" below.
 
 ## Results
 Times are in milliseconds from the start of the spoken word.
@@ -65,16 +71,19 @@ Times are in milliseconds from the start of the spoken word.
 | activations.csv | The curves of the four pictures, and of the three other words that peak highest (`--rivals`) |
 | looks.csv | Each picture's share of looks over time |
 | competitors.csv | Every word in the list that shares a beginning or a rhyme with the target |
-| spoilers.csv | Each word that spoils a trial, with one of the reasons below |
+| spoilers.csv | Each word that spoils a trial, with the reason |
 | report.html | Charts of the activations and the looks |
 | mended.csv | Only with `--spares`: your table of trials, with the replacements put in |
 
-- `wrong_relation`: a picture isn't related to the target as its role says.
-- `active_distractor`: an unrelated picture's activation goes above `--tolerance`.
-- `recognized_instead`: a word that wasn't planned as a competitor is recognized.
-- `blocks_recognition`: the trial is undecided, and at some point in its last `--hold-ms` a word with
-  no picture was above `--tolerance` and the target wasn't `--lead` ahead of it. Nobody is blamed if
-  the target would stay undecided even with no rivals, as when `--lead` or `--hold-ms` is too high.
+A word spoils a trial for one of four reasons:
+
+- `wrong_relation` means that a picture isn't related to the target as its role says.
+- `active_distractor` means that an unrelated picture's activation goes above `--tolerance`.
+- `recognized_instead` means that a word that wasn't planned as a competitor is recognized.
+- `blocks_recognition` means that the trial is undecided, and at some point in its last `--hold-ms` a
+  word with no picture was above `--tolerance` and the target wasn't `--lead` ahead of it. Nobody is
+  blamed if the target would stay undecided even with no rivals, as when `--lead` or `--hold-ms` is
+  too high.
 
 A planned competitor that wins, or that keeps the target from winning, doesn't spoil the trial.
 
@@ -89,26 +98,25 @@ and 3 if writing failed. The message then says whether the results were saved, l
 be incomplete.
 
 ## Mean looks in a window
-Add `--window 300-700` to the command above, and each trial gets one more line, in report.html too:
+Add `--window 300-700` to the first command, and each trial gets one more line, in report.html too:
 
     Trial 1, kabel: recognized at 430 ms
       looks 300-700 ms: kabel 65%, kamer 26%, sabel 5%, vis 4%
 
 The target comes first, and then pictures 2, 3 and 4, as you planned them even with `--spares`. Each
-figure is the picture's mean share in looks.csv, over every time from FROM to TO with both ends
-included, so `500-500` is a single moment. Both are multiples of 10, from 0 to 10000, and FROM is at
-most TO. The window changes nothing else.
+figure is the picture's mean share in looks.csv, over every time in the window with both ends included,
+so `500-500` is a single moment. The two times are multiples of 10, from 0 to 10000, and the first is
+at most the second. The window changes nothing else.
 
 **The four figures always add up to 100%.** Each mean is rounded down, and then those with the largest
-remainders are rounded up. Where ordinary rounding wouldn't add up, a figure is thus rounded the other
-way, so pictures with the same mean may differ by 1%: `--window 200-600` gives *klok 71%, sok 10%,
-muur 10%, vaas 9%*. A tie between remainders goes to the larger mean, then to the picture that was more
-active in the window, and then to the earlier one.
+remainders are rounded up. A tie goes to the larger mean, then to the picture that was more active in
+the window, and then to the earlier one. So pictures with the same mean may differ by 1%:
+`--window 200-600` gives *klok 71%, sok 10%, muur 10%, vaas 9%*.
 
-**A more active picture never gets a smaller figure.** That's one that's never less active than the
-other in the window (`--look-delay-ms` earlier), and is more active at some time in it. Its mean in
-looks.csv can still be the smaller, by under 0.0001, and it's then rounded up in the other's place, or in
-that of the nearest in mean if there are several. Of two pictures that are equally active throughout, the earlier is favored.
+**A more active picture never gets a smaller figure.** A picture counts as more active than another if
+it's never the less active in the window (`--look-delay-ms` earlier), and is the more active at some
+time in it. Its mean in looks.csv can still be the smaller, by under 0.0001. If rounding then gives it
+less, it trades figures with the less active picture, or with the nearest in mean if there are several.
 
 A figure never covers less than your whole window. A trial that ends too soon gets none, as trial 5
 does with `--window 200-1520`. A larger `--silence-ms` makes the trials longer.
@@ -153,6 +161,21 @@ see the mended trials' curves, run again with `--trials tmp/results/mended.csv`.
 mended.csv is neither written nor removed, so `--out` can stay the same. With `--spares`, choose another
 `--out`, since an input is never overwritten.
 
+## Separators, empty rows and quotes
+If just one of the four separators gives a header the columns that its table needs, that's the table's
+separator. Otherwise it's guessed from the rows. The guess can be wrong, and can even pick a third
+separator where two both give the needed columns, so put quotes around a heading that has separators
+in it.
+
+A blank line or a row of empty cells is skipped, wherever it stands and however many cells it has. It
+still counts for the line numbers in messages, and has no say in the separator.
+
+**Don't use `"` as a ditto mark.** It opens a quoted cell, which would swallow the rows below it. So a
+quoted cell that runs over several lines is refused if it begins, spaces aside, with a line break,
+comma, semicolon, tab or bar. To keep a real note like that, begin it with something else. A quote
+with text after it, as in `" too`, isn't taken for a ditto mark. Its cell runs to the next quote, and
+takes in any rows between them.
+
 ## The model
 The network is in the family of TRACE and Shortlist, but isn't either of them.
 
@@ -181,7 +204,7 @@ The proofs begin once a file has been split into cells, and end before the resul
 text. They take the network's activations as given: that those follow the model is only tested. They
 don't rule out that a run stops with an error.
 
-Proved for every input:
+These things are proved for every input:
 
 - **Reading.** If your sounds, words, trials and spares are accepted, none of their rows is skipped.
   Each sound has its row's symbol and is a vowel as the row says, each word has its row's spelling and
@@ -209,40 +232,46 @@ Proved for every input:
 - **Looks.** The shares are never negative, and add up to exactly 1. Each is less than 0.0001 from what
   step 7 gives in floating point. A more active picture never gets a smaller share, which rests on a
   check at run time (below).
-- **Windows.** A trial gets figures exactly when its looks last to the window's end. They're never
-  negative, and add up to 100%. Each is its mean over the whole window, rounded down or up. A more
-  active picture never gets a smaller figure, even if it's equally active for part of the window. Nor
-  does the earlier of two that are equally active throughout, or a mean that's over 0.0001 larger.
-  Leaving aside any two pictures whose means go against those first two rules, a larger mean never gets
-  a smaller figure, and moving 1% from one picture to another wouldn't bring them nearer.
+- **Windows.** A trial gets figures exactly when its looks last to the window's end.
+  - The figures are never negative, and add up to 100%.
+  - Each figure is its picture's mean over the whole window, rounded down or up.
+  - A more active picture never gets a smaller figure. Of two pictures that are equally active
+    throughout, the earlier never gets the smaller one.
+  - A mean that's over 0.0001 larger than another never gets the smaller figure.
+  - The rounding is fair: a larger mean never gets the smaller figure, and moving 1% from one picture
+    to another wouldn't bring them nearer to their means. This last point leaves out any picture that
+    may have to trade, because its mean and another's go against the rule about activity.
 - **Files.** Nothing on disk changes until the four inputs and any spares have been accepted. A result
   is only saved under a name that was found not to be any of them. That doesn't cover a file that you
   pipe in, or one that another program moves during the run. Apart from mended.csv, a result is only
   saved once what's under its name has passed the check of its first line. That check is only tested.
 
-Checked at run time, on every call:
+These are checked at run time, on every call:
 
 - Every activation is between 0 and 1, and a trial's four pictures differ.
 - In step 7, a larger activation never gives a smaller exp(`focus` × *a*).
 
-Only tested:
+These are only tested:
 
-- The network follows steps 1 to 5, against a separate, plain version of them (src/model.tests) on
-  generated words, which include symbols with the same features. It doesn't depend on the order of
-  the word list, or on sounds that haven't arrived. Each step is as exact in a list of 1,801 words as
-  in a short one. A target that's played with no rivals follows the same steps.
-- Finding a file's separator, splitting it into cells, refusing ditto marks and skipping empty rows,
-  on generated tables. Reading the features' values and the frequencies, and accepting every valid
-  table, on examples.
+- The network follows steps 1 to 5. It's compared with a separate, plain version of them
+  (src/model.tests) on generated words, which include symbols with the same features. It doesn't
+  depend on the order of the word list, or on sounds that haven't arrived. Each step is as exact in a
+  list of 1,801 words as in a short one. A target that's played with no rivals follows the same steps.
+- Generated tables test how a file's separator is found and its cells are split, and that ditto marks
+  are refused and empty rows skipped. Examples test that the features' values and the frequencies are
+  read, and that valid tables are accepted.
 - Each option changes the setting that it names, and no other.
-- Telling an earlier result from a file of your own, for each result and 13 kinds of contents.
+- An earlier result is told from a file of your own. That's tried for each result, with 13 kinds of
+  contents.
 - A disk that fails at any point leaves each result whole, and the message is true of the folder.
-- Choosing which words with no picture get a curve, on generated trials.
-- The five rules for mending, against a plain version that reruns each changed trial
-  (src/mending.tests), on experiments drawn from the demo's words. Ties in frequency, on generated lists.
-- Writing mended.csv. It's read back and run on drawn experiments, and your own columns are read back
-  on generated tables.
-- Reading `--window`, and that it only adds its own lines, on examples. The lines themselves, with their
-  ties and a short trial's last time, against the tables on drawn windows.
-- Passing the inputs on to the predictions, and writing those out. All five tables are compared with
-  the plain version on generated trials. The printed summary and report.html are tried on examples.
+- Generated trials test which words with no picture get a curve.
+- The five rules for mending are compared with a plain version that reruns each changed trial
+  (src/mending.tests), on experiments drawn from the demo's words. Generated lists test ties in frequency.
+- mended.csv is read back and run on drawn experiments, and your own columns are read back on generated
+  tables.
+- Examples test that `--window` is read rightly, and only adds its own lines. Those lines, with their
+  ties and a short trial's last time, are compared with the tables on drawn windows.
+- The inputs are passed on to the predictions, and those are written out. All five tables are compared
+  with the plain version on generated trials. The printed summary and report.html are tried on examples.
+
+To check all of this, run `stet prove --thorough` and then `stet test --thorough --scripts`.
