@@ -131,8 +131,6 @@ pub proof fn mended_trial_is_clean(
       and predict(mended, lexicon, settings, later_spares) returns after
       and hear(planned.target, lexicon, settings) returns hearing {
     if after.spoilers.first() is some(spoiler) {
-      prove after.spoilers.has(spoiler)
-
       // A picture that stayed was blameless, and a new one suits its role.
       prove not spoiler.is_faulty_picture(mended, hearing, lexicon, settings.onset_size) by {
         prove before.spoilers.has(spoiler)

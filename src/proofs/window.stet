@@ -80,10 +80,6 @@ proof fn figures_are_fair(
     prove every other in 0..curves.size {
       if outranking[other][at] { rounded[other] >= rounded[at] }
     }
-
-    prove every other in 0..curves.size {
-      if outranking[at][other] { rounded[other] <= rounded[at] }
-    }
   }
 }
 
