@@ -78,22 +78,24 @@ fn WrittenRow.is_empty(self, table_separator: csv.Separator?) -> Bool {
 // The header decides, if it has just one kind of separator outside quotes, or just one that gives
 // it the columns that are needed. Otherwise the rows do. Empty rows have no say.
 fn separator_of(rows: [WrittenRow], needed: [Str]) -> csv.Separator {
-  filled = rows.filter(row => not row.is_empty(none))
+  first = rows.first_where(row => not row.is_empty(none)) else return ','
 
-  // A line of stray CRs will be refused, and isn't taken for the header.
-  header = filled.first_where(row => row.text.trim_chars(line_breaks) != "")?.text else ""
+  // That's the header, unless it's a line of stray CRs, which the reader will refuse.
+  header = rows.first_where(
+    row => not row.is_empty(none) and row.text.trim_chars(line_breaks) != ""
+  )?.text else ""
   present = separators.filter(separator => split_outside_quotes(header, separator).size > 1)
   if present.size == 1 { return present[0] }
 
   fitting = present.filter(separator => {
-    headings = filled[0].cells(separator) else return false
+    headings = first.cells(separator) else return false
     needed.all(name => headings.any(heading => column_name(heading) == name))
   })
 
   if fitting.size == 1 { return fitting[0] }
 
   // A space beside a quoted cell would mislead the guess.
-  text = laid_out(filled)
+  text = laid_out(rows.filter(row => not row.is_empty(none)))
   lines = text.split('\n').filter(line => line != "" and line != "\r")
   csv.guess_separator(lines.join("\n").replace(" ", ""))
 }
