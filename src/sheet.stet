@@ -1,6 +1,5 @@
 // A table as a researcher exports it: a header row, and cells that are separated by commas,
 // semicolons, tabs or bars.
-import arrays
 import csv
 import unicode
 import ./quotes { quoted_parts, split_outside_quotes }
@@ -179,8 +178,15 @@ fn Sheet.column(self, name: Str) -> Size {
 
 // Reads a table that must have these columns, and returns the position of each.
 pub fn read_table<n>(text: Str, needed: [Str; n]) -> (Sheet, [Size; n]) {
+  claim if succeeds {
+    Sheet.parse(text, needed) returns parsed and identical(result.0, parsed) and every at in 0..n {
+      parsed.columns.find_where(column => column == needed[at]) == result.1[at]
+    }
+  }
+
   sheet = Sheet.parse(text, needed)
-  positions = arrays.map(needed, name => sheet.column(name))
+  var positions: [Size; n] = [0; n]
+  for at, name in needed { positions[at] = sheet.column(name) }
   (sheet, positions)
 }
 
